@@ -1,0 +1,19 @@
+# Notes
+
+## Open questions
+- **Which rules are "simple"?** SPEC.md doesn't say. Here it's the whole repertoire: up to three
+  conditions, each on a different feature, joined by "and" and "or". So the examples leave just one
+  rule standing. The price is that a one-feature puzzle has the most examples, since it has to rule
+  out every small exception, such as "large, unless it's round with two flecks".
+- **Which wrong guesses are "likeliest"?** There's no data from pupils. A guess counts as likelier
+  the more examples it fits, and the shorter and plainer it is.
+
+## Rules that must always hold
+1. Every example is on the side that the hidden rule requires.
+2. The examples knock out every rule in the repertoire but the hidden one. So all rules that fit
+   the examples agree on the test gems, and a pupil who reasons well is never marked wrong.
+3. There are five different test gems, and none is a copy of an example.
+4. The key tells the truth: its answers are the hidden rule's, and each wrong guess is refuted by an
+   example that's on the sheet and that the guess really gets wrong.
+5. A gem's picture shows just the features that it was sorted by.
+6. The same number and level always give the same puzzle, so a key matches its sheet.
