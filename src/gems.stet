@@ -1,0 +1,51 @@
+// Gems, and the four features in which they vary.
+
+pub type Outline = round | teardrop | square | triangle
+pub type GemSize = small | large
+pub type Facets = smooth | star | step
+pub type Flecks = Int where 0 <= it <= 3
+
+pub data Gem { outline: Outline, size: GemSize, facets: Facets, flecks: Flecks }
+
+pub type Feature = outline | size | facets | flecks
+
+// The position of a value among its feature's values, such as 2 for a square outline.
+pub type Value = Int where 0 <= it <= 3
+
+pub fn Gem.new(outline: Outline, size: GemSize, facets: Facets, flecks: Flecks) -> Gem {
+  Gem { outline, size, facets, flecks }
+}
+
+pub fn Gem.value(self, feature: Feature) -> Value {
+  match feature {
+    :outline => Int(@outline)
+    :size => Int(@size)
+    :facets => Int(@facets)
+    :flecks => @flecks
+  }
+}
+
+// Returns none unless the two gems differ in exactly one feature.
+pub fn Gem.only_difference(self, other: Gem) -> Feature? {
+  var found: Feature? = none
+  for feature in Feature.all {
+    if @value(feature) == other.value(feature) { continue }
+    if found is not none { return none }
+    found = feature
+  }
+
+  found
+}
+
+pub fn all_gems() -> List<Gem> {
+  var gems = List<Gem>()
+  for outline in Outline.all {
+    for size in GemSize.all {
+      for facets in Facets.all {
+        for flecks in 0..=3 { gems.push(Gem(outline, size, facets, flecks)) }
+      }
+    }
+  }
+
+  gems
+}
