@@ -1,0 +1,95 @@
+// Picks the sorted gems that a pupil is shown.
+import random { Rng }
+import ./gems { Feature, Gem }
+import ./rules { Rule }
+
+pub data Example { gem: Gem, is_accepted: Bool }
+
+// Two gems on opposite sides that differ in just one feature, and so show that it matters.
+pub data Pair { accepted: Gem, rejected: Gem, feature: Feature }
+
+// A gem that completes a pair is preferred, unless another knocks out this many times more rivals.
+const pair_weight = 3
+
+pub fn Example.refutes(self, rule: Rule) -> Bool { rule.accepts(@gem) != @is_accepted }
+
+pub spec fn fits(rule: Rule, examples: [Example]) -> Bool {
+  every example in examples { rule.accepts(example.gem) == example.is_accepted }
+}
+
+pub fn choose_examples(rule: Rule, repertoire: [Rule], edit rng: Rng) -> List<Example> {
+  claim fits(rule, result)
+  claim every rival in repertoire {
+    if fits(rival, result) { rival == rule }
+  }
+
+  // The shuffle breaks ties.
+  var candidates = gems.all_gems()
+  rng.shuffle(edit candidates)
+
+  var examples = sort_gems(rule, opening_gems(rule, candidates))
+  var rivals = repertoire.filter(
+    rival => rival != rule and not examples.any(example => example.refutes(rival))
+  )
+  while not rivals.is_empty() {
+    invariant fits(rule, examples)
+    invariant every rival in repertoire {
+      if fits(rival, examples) { rival == rule or rivals.has(rival) }
+    }
+
+    gem = most_telling(sort_gems(rule, candidates), examples, rivals)
+    example = Example { gem, is_accepted: rule.accepts(gem) }
+    rivals.retain(rival => not example.refutes(rival))
+    examples.push(example)
+  }
+
+  examples
+}
+
+pub fn pairs(examples: [Example]) -> List<Pair> {
+  examples.filter(example => example.is_accepted).flat_map(accepted => {
+    examples.filter_map(rejected => {
+      Pair {
+        accepted: accepted.gem,
+        rejected: rejected.gem,
+        feature: try accepted.contrast(rejected),
+      }
+    })
+  })
+}
+
+// If two examples make a pair, returns the feature in which they differ.
+pub fn Example.contrast(self, other: Example) -> Feature? {
+  if @is_accepted == other.is_accepted { none } else { @gem.only_difference(other.gem) }
+}
+
+fn sort_gems(rule: Rule, unsorted: [Gem]) -> List<Example> {
+  unsorted.map(gem => Example { gem, is_accepted: rule.accepts(gem) })
+}
+
+// Returns the gems of one pair for each feature that the rule uses. Pairs may share a gem.
+fn opening_gems(rule: Rule, candidates: [Gem]) -> List<Gem> {
+  all_pairs = pairs(sort_gems(rule, candidates))
+  var opening = List<Gem>()
+  for condition in rule.conditions() {
+    pair = all_pairs.first_where(each => each.feature == condition.feature)
+      else panic("every condition of a rule in the repertoire decides some gem")
+    opening.push_unique(pair.accepted)
+    opening.push_unique(pair.rejected)
+  }
+
+  opening
+}
+
+fn most_telling(candidates: [Example], shown: [Example], rivals: [Rule]) -> Gem {
+  best = candidates.max_by(candidate => {
+    completes_pair = shown.any(example => candidate.contrast(example) is not none)
+    rivals.count(rival => candidate.refutes(rival)) * if completes_pair { pair_weight } else { 1 }
+  }) else panic("every gem is a candidate")
+
+  if not rivals.any(rival => best.refutes(rival)) {
+    panic("two rules in the repertoire mean the same")
+  }
+
+  best.gem
+}
