@@ -6,7 +6,8 @@
   rule standing. The price is that a one-feature puzzle has the most examples, since it has to rule
   out every small exception, such as "large, unless it's round with two flecks".
 - **Which wrong guesses are "likeliest"?** There's no data from pupils. A guess counts as likelier
-  the more examples it fits, and the shorter and plainer it is.
+  the more examples it fits and the plainer its conditions are. The key takes the best two with one
+  feature, the best two with two, and the best one with three.
 
 ## Rules that must always hold
 1. Every example is on the side that the hidden rule requires.

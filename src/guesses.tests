@@ -1,0 +1,26 @@
+import ./gems
+
+// These are sorted by "round and large".
+const shown = [
+  Example { gem: gems.Gem(:round, :large, :star, 0), is_accepted: true },
+  Example { gem: gems.Gem(:round, :large, :smooth, 2), is_accepted: true },
+  Example { gem: gems.Gem(:round, :small, :star, 0), is_accepted: false },
+  Example { gem: gems.Gem(:square, :large, :smooth, 2), is_accepted: false },
+]
+
+test "each half of the rule is a likely guess, and is refuted by the gem that lacks the other half" {
+  found = likeliest(rules.repertoire(), shown)
+  expect found[0] == WrongGuess { rule: :just(:round), counterexample: shown[2], misses: 1 }
+  expect found[1] == WrongGuess { rule: :just(:large), counterexample: shown[3], misses: 1 }
+  expect found.map(guess => guess.rule.conditions().size) == [1, 1, 2, 2, 3]
+}
+
+test "a plain guess beats an odd one, and a close one beats a poor one" {
+  found = likeliest([:just(:round_or_triangle), :just(:small), :just(:round)], shown)
+  expect found.map(guess => guess.rule) == [:just(:round), :just(:round_or_triangle)]
+}
+
+test "a rule that fits isn't called wrong" {
+  expect likeliest([:both(:round, :large)], shown).is_empty()
+  expect likeliest(rules.repertoire(), []).is_empty()
+}
