@@ -1,0 +1,86 @@
+// Puts a whole puzzle together from its number and level.
+import random { Rng }
+import ./evidence { Example }
+import ./gems { Gem }
+import ./guesses { WrongGuess }
+import ./quiz
+import ./rules { Rule }
+
+pub table Level | feature_count: Int {
+  easy          | 1
+  medium        | 2
+  hard          | 3
+}
+
+pub type Number = Int where it >= 0, "can't be negative"
+
+// Each side needs enough gems for its examples and its test gems.
+const min_gems_per_side = 12
+
+pub type Puzzle {
+  pub readonly number: Number,
+  pub readonly level: Level,
+  pub readonly rule: Rule,
+  pub readonly examples: List<Example>,
+  pub readonly tests: List<Gem>,
+  pub readonly wrong_guesses: List<WrongGuess>,
+}
+  claim every example in @examples { example.is_accepted == @rule.accepts(example.gem) }
+  claim every rival in rules.repertoire() {
+    if evidence.fits(rival, @examples) { rival == @rule }
+  }
+  claim quiz.are_five_new_gems(@tests, @examples)
+  claim every guess in @wrong_guesses { guesses.is_refuted(guess, @examples) }
+
+// A pupil whose rule explains every example never loses a mark, and is never told that it's wrong.
+pub proof fn good_reasoning_is_never_punished(puzzle: Puzzle, belief: Rule) {
+  require rules.repertoire().has(belief), evidence.fits(belief, puzzle.examples)
+  claim every gem in puzzle.tests { belief.accepts(gem) == puzzle.rule.accepts(gem) }
+  claim every guess in puzzle.wrong_guesses { guess.rule != belief }
+}
+
+pub fn Puzzle.new(number: Number, level: Level) -> Puzzle {
+  var rng = random.stream(number, level.feature_count)
+  candidates = hidden_rules(level)
+  loop {
+    rule = rng.choice(candidates) else panic("every level has rules")
+    if attempt(number, level, rule, edit rng) is some(puzzle) { return puzzle }
+  }
+}
+
+pub fn Puzzle.name(self) -> Text { "Puzzle {@number}, {@level.name}" }
+
+pub fn Puzzle.side(self, is_accepted: Bool) -> List<Gem> {
+  @examples.filter(example => example.is_accepted == is_accepted).map(example => example.gem)
+}
+
+// Names an example by its side and its place there, as in A1 or R3.
+pub fn Puzzle.label(self, gem: Gem) -> Text {
+  is_accepted = @rule.accepts(gem)
+  place = @side(is_accepted).find(gem) else panic("only examples have labels")
+  if is_accepted { "A{place + 1}" } else { "R{place + 1}" }
+}
+
+// Any rule in the repertoire can be a rival, but only plain ones are hidden.
+fn hidden_rules(level: Level) -> List<Rule> {
+  all_gems = gems.all_gems()
+  rules.repertoire().filter(rule => {
+    if rule.conditions().size != level.feature_count or not is_plain(rule) { return false }
+    accepted = all_gems.count(gem => rule.accepts(gem))
+    min(accepted, all_gems.size - accepted) >= min_gems_per_side
+  })
+}
+
+fn is_plain(rule: Rule) -> Bool {
+  rule.oddness() <= 2 and rule.conditions().all(condition => condition.oddness <= 1)
+}
+
+fn attempt(number: Number, level: Level, rule: Rule, edit rng: Rng) -> Puzzle? {
+  repertoire = rules.repertoire()
+  var examples = evidence.choose_examples(rule, repertoire, edit rng)
+  rng.shuffle(edit examples)  // Finding the pairs is the pupils' job.
+
+  wrong_guesses = guesses.likeliest(repertoire, examples)
+  tests = try quiz.choose_tests(rule, examples, wrong_guesses.map(guess => guess.rule), edit rng)
+  Puzzle { number, level, rule, examples, tests, wrong_guesses }
+}

@@ -1,0 +1,31 @@
+fn expect_good(puzzle: Puzzle) {
+  expect puzzle.rule.conditions().size == puzzle.level.feature_count
+  expect puzzle.tests.count(gem => puzzle.rule.accepts(gem)) is 2..=3
+  expect Set.of(puzzle.examples.map(example => puzzle.label(example.gem))).size
+    == puzzle.examples.size
+  expect puzzle.wrong_guesses.size == 5
+  for guess in puzzle.wrong_guesses {
+    expect puzzle.tests.any(gem => guess.rule.accepts(gem) != puzzle.rule.accepts(gem))
+  }
+}
+
+test "any number makes a good puzzle" (number: Number, level: Level) {
+  set_time_limit(120s)
+  expect_good(Puzzle(number, level))
+}
+
+test "a number always makes the same puzzle, and the next makes another" {
+  level = each(Level.all)
+  expect Puzzle(7, level) == Puzzle(7, level)
+  expect Puzzle(7, level).examples != Puzzle(8, level).examples
+}
+
+test "most attempts succeed, so the search soon ends" {
+  set_time_limit(120s)
+  level = each(Level.all)
+  var rng = random.new(1)
+  tried = rng.sample(hidden_rules(level), 100)
+  made = tried.filter_map(rule => attempt(1, level, rule, edit rng))
+  expect made.size * 4 >= tried.size * 3
+  for puzzle in made { expect_good(puzzle) }
+}
