@@ -16,8 +16,9 @@ pub spec fn is_refuted(guess: WrongGuess, examples: [Example]) -> Bool {
 pub fn likeliest(repertoire: [Rule], examples: [Example]) -> List<WrongGuess> {
   claim every guess in result { is_refuted(guess, examples) }
 
-  ranked =
-    repertoire.filter_map(rule => refute(rule, examples)).sorted_by(guess => guess.unlikeliness())
+  ranked = repertoire
+    .filter_map(rule => refute(rule, examples))
+    .sorted_by(guess => unlikeliness(guess.rule, examples))
   var chosen = List<WrongGuess>()
   for (feature_count, quota) in quotas {
     chosen.extend(
@@ -36,4 +37,17 @@ fn refute(rule: Rule, examples: [Example]) -> WrongGuess? {
   WrongGuess { rule, counterexample: try missed.first(), misses: missed.size }
 }
 
-fn WrongGuess.unlikeliness(self) -> Int { 3 * @misses + 2 * @rule.oddness() }
+// Each side counts equally, whatever its size. Otherwise a rule that rejects nearly everything
+// would look close whenever most examples are rejected.
+fn unlikeliness(rule: Rule, examples: [Example]) -> Int {
+  percent_missed(rule, examples, true) + percent_missed(rule, examples, false) + 10 * rule.oddness()
+}
+
+fn percent_missed(rule: Rule, examples: [Example], is_accepted: Bool) -> Int {
+  side = examples.filter(example => example.is_accepted == is_accepted)
+  if side.is_empty() {
+    0
+  } else {
+    100 * side.count(example => example.refutes(rule)) / side.size
+  }
+}

@@ -24,3 +24,15 @@ test "a rule that fits isn't called wrong" {
   expect likeliest([:both(:round, :large)], shown).is_empty()
   expect likeliest(rules.repertoire(), []).is_empty()
 }
+
+test "a guess that explains no accepted gem comes last, even if it misses fewer examples" {
+  lopsided = [
+    Example { gem: gems.Gem(:round, :large, :star, 0), is_accepted: true },
+    Example { gem: gems.Gem(:round, :small, :star, 0), is_accepted: false },
+    Example { gem: gems.Gem(:round, :small, :step, 0), is_accepted: false },
+    Example { gem: gems.Gem(:square, :large, :star, 0), is_accepted: false },
+  ]
+  found = likeliest([:just(:triangle), :just(:round)], lopsided)
+  expect found.map(guess => (guess.rule, guess.misses))
+    == [(:just(:round), 2), (:just(:triangle), 1)]
+}
