@@ -11,6 +11,9 @@ pub data Pair { accepted: Gem, rejected: Gem, feature: Feature }
 // A gem that completes a pair is preferred, unless another knocks out this many times more rivals.
 const pair_weight = 3
 
+// Two gems on a side can be enough for logic, but they're too few for a pupil to see a pattern.
+const min_examples_per_side = 5
+
 pub fn Example.refutes(self, rule: Rule) -> Bool { rule.accepts(@gem) != @is_accepted }
 
 pub spec fn fits(rule: Rule, examples: [Example]) -> Bool {
@@ -24,10 +27,10 @@ pub fn choose_examples(rule: Rule, repertoire: [Rule], edit rng: Rng) -> List<Ex
   }
 
   // The shuffle breaks ties.
-  var candidates = gems.all_gems()
+  var candidates = gems.all_gems().map(gem => example_of(rule, gem))
   rng.shuffle(edit candidates)
 
-  var examples = sort_gems(rule, opening_gems(rule, candidates))
+  var examples = opening_gems(rule, candidates).map(gem => example_of(rule, gem))
   var rivals = repertoire.filter(
     rival => rival != rule and not examples.any(example => example.refutes(rival))
   )
@@ -37,12 +40,12 @@ pub fn choose_examples(rule: Rule, repertoire: [Rule], edit rng: Rng) -> List<Ex
       if fits(rival, examples) { rival == rule or rivals.has(rival) }
     }
 
-    gem = most_telling(sort_gems(rule, candidates), examples, rivals)
-    example = Example { gem, is_accepted: rule.accepts(gem) }
+    example = example_of(rule, most_telling(candidates, examples, rivals))
     rivals.retain(rival => not example.refutes(rival))
     examples.push(example)
   }
 
+  fill_thin_sides(edit examples, candidates)
   examples
 }
 
@@ -63,13 +66,11 @@ pub fn Example.contrast(self, other: Example) -> Feature? {
   if @is_accepted == other.is_accepted { none } else { @gem.only_difference(other.gem) }
 }
 
-fn sort_gems(rule: Rule, unsorted: [Gem]) -> List<Example> {
-  unsorted.map(gem => Example { gem, is_accepted: rule.accepts(gem) })
-}
+fn example_of(rule: Rule, gem: Gem) -> Example { Example { gem, is_accepted: rule.accepts(gem) } }
 
 // Returns the gems of one pair for each feature that the rule uses. Pairs may share a gem.
-fn opening_gems(rule: Rule, candidates: [Gem]) -> List<Gem> {
-  all_pairs = pairs(sort_gems(rule, candidates))
+fn opening_gems(rule: Rule, candidates: [Example]) -> List<Gem> {
+  all_pairs = pairs(candidates)
   var opening = List<Gem>()
   for condition in rule.conditions() {
     pair = all_pairs.first_where(each => each.feature == condition.feature)
@@ -83,8 +84,8 @@ fn opening_gems(rule: Rule, candidates: [Gem]) -> List<Gem> {
 
 fn most_telling(candidates: [Example], shown: [Example], rivals: [Rule]) -> Gem {
   best = candidates.max_by(candidate => {
-    completes_pair = shown.any(example => candidate.contrast(example) is not none)
-    rivals.count(rival => candidate.refutes(rival)) * if completes_pair { pair_weight } else { 1 }
+    weight = if candidate.completes_pair(shown) { pair_weight } else { 1 }
+    weight * rivals.count(rival => candidate.refutes(rival))
   }) else panic("every gem is a candidate")
 
   if not rivals.any(rival => best.refutes(rival)) {
@@ -92,4 +93,19 @@ fn most_telling(candidates: [Example], shown: [Example], rivals: [Rule]) -> Gem 
   }
 
   best.gem
+}
+
+fn fill_thin_sides(edit examples: List<Example>, candidates: [Example]) {
+  claim every example in old examples { examples.has(example) }
+  claim every example in examples { (old examples).has(example) or candidates.has(example) }
+
+  pairs_first = candidates.sorted_by(candidate => not candidate.completes_pair(examples))
+  for candidate in pairs_first {
+    on_its_side = examples.count(example => example.is_accepted == candidate.is_accepted)
+    if on_its_side < min_examples_per_side { examples.push_unique(candidate) }
+  }
+}
+
+fn Example.completes_pair(self, shown: [Example]) -> Bool {
+  shown.any(example => @contrast(example) is not none)
 }

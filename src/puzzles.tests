@@ -1,5 +1,6 @@
 fn expect_good(puzzle: Puzzle) {
   expect puzzle.rule.conditions().size == puzzle.level.feature_count
+  expect puzzle.side(true).size >= 5 and puzzle.side(false).size >= 5
   expect puzzle.tests.count(gem => puzzle.rule.accepts(gem)) is 2..=3
   expect Set.of(puzzle.examples.map(example => puzzle.label(example.gem))).size
     == puzzle.examples.size
