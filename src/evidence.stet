@@ -45,7 +45,7 @@ pub fn choose_examples(rule: Rule, repertoire: [Rule], edit rng: Rng) -> List<Ex
     examples.push(example)
   }
 
-  fill_thin_sides(edit examples, candidates)
+  round_out(edit examples, candidates)
   examples
 }
 
@@ -95,15 +95,32 @@ fn most_telling(candidates: [Example], shown: [Example], rivals: [Rule]) -> Gem 
   best.gem
 }
 
-fn fill_thin_sides(edit examples: List<Example>, candidates: [Example]) {
+// Adds what logic doesn't need but pupils do. A three-feature rule can be pinned down by large gems
+// alone, say, and it would feel unfair to then be tested on a small one.
+fn round_out(edit examples: List<Example>, candidates: [Example]) {
   claim every example in old examples { examples.has(example) }
   claim every example in examples { (old examples).has(example) or candidates.has(example) }
 
-  pairs_first = candidates.sorted_by(candidate => not candidate.completes_pair(examples))
-  for candidate in pairs_first {
-    on_its_side = examples.count(example => example.is_accepted == candidate.is_accepted)
-    if on_its_side < min_examples_per_side { examples.push_unique(candidate) }
+  loop {
+    wanted = candidates.filter(candidate => candidate.fills_gap(examples))
+    next = wanted.max_by(candidate => candidate.completes_pair(examples)) else return
+    if not next.completes_pair(examples)
+        and candidates.first_where(candidate => next.contrast(candidate) is not none)
+          is some(partner) {
+      examples.push(partner)
+    }
+
+    examples.push(next)
   }
+}
+
+fn Example.fills_gap(self, shown: [Example]) -> Bool {
+  on_its_side = shown.count(example => example.is_accepted == @is_accepted)
+  has_new_value = Feature.all.any(feature => {
+    shown.all(example => example.gem.value(feature) != @gem.value(feature))
+  })
+
+  has_new_value or (on_its_side < min_examples_per_side and not shown.has(self))
 }
 
 fn Example.completes_pair(self, shown: [Example]) -> Bool {

@@ -1,11 +1,13 @@
 import cli
 import io
+import ./key
 import ./puzzles { Puzzle }
 import ./sheet
 
 // Makes puzzles in which pupils guess the rule that sorted some gems.
 type Command =
   | sheet(number: puzzles.Number, Options)  // draw the pupils' page, as SVG
+  | key(number: puzzles.Number, Options)    // draw the teacher's key, as SVG
 
 data Options {
   level: puzzles.Level = :medium,  // whether the rule uses one, two or three features
@@ -19,6 +21,7 @@ fn main() -> u8 {
   command = cli.read<Command>("gemsort") catch e { return cli.report(e) }
   match command {
     :sheet(number, options) => deliver(sheet.svg(Puzzle(number, options.level)), options.out)
+    :key(number, options) => deliver(key.svg(Puzzle(number, options.level)), options.out)
   }
 }
 

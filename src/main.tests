@@ -11,6 +11,12 @@ test "the sheet is printed or saved" with scenarios {
   })
 }
 
+test "the key is for the same puzzle" with scenarios {
+  with_tool(() => {
+    expect run_command("key 8 -l hard") == CommandResult { stdout: key.svg(Puzzle(8, :hard)) }
+  })
+}
+
 test "a wrong command line is refused" with scenarios {
   with_tool(() => {
     for arguments in [

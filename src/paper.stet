@@ -25,6 +25,14 @@ pub table Tint | fill: Str | border: Str {
   rejected     | "#fcf2f0" | "#b8574a"
 }
 
+pub fn side_tint(is_accepted: Bool) -> Tint {
+  if is_accepted { :accepted } else { :rejected }
+}
+
+pub fn side_name(is_accepted: Bool) -> Text {
+  if is_accepted { "Accepted" } else { "Rejected" }
+}
+
 pub type Page { title: Text, stone: Stone, parts: List<Html> }
 
 pub fn Page.new(title: Str, puzzle: Puzzle) -> Page {

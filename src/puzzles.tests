@@ -4,6 +4,11 @@ fn expect_good(puzzle: Puzzle) {
   expect puzzle.tests.count(gem => puzzle.rule.accepts(gem)) is 2..=3
   expect Set.of(puzzle.examples.map(example => puzzle.label(example.gem))).size
     == puzzle.examples.size
+  for feature in gems.Feature.all {
+    shown = Set.of(puzzle.examples.map(example => example.gem.value(feature)))
+    expect gems.all_gems().all(gem => shown.has(gem.value(feature)))
+  }
+
   expect puzzle.wrong_guesses.size == 5
   for guess in puzzle.wrong_guesses {
     expect puzzle.tests.any(gem => guess.rule.accepts(gem) != puzzle.rule.accepts(gem))
@@ -29,4 +34,8 @@ test "most attempts succeed, so the search soon ends" {
   made = tried.filter_map(rule => attempt(1, level, rule, edit rng))
   expect made.size * 4 >= tried.size * 3
   for puzzle in made { expect_good(puzzle) }
+}
+
+test "a rule that large gems alone can pin down has a small example too" {
+  expect_good(Puzzle(5, :hard))
 }

@@ -63,8 +63,8 @@ fn draw_trays(edit page: Page, puzzle: Puzzle, top: Int) -> Int {
   height = 42 + most.ceil_div(columns) * row_height
 
   for (is_accepted, x) in [(true, left), (false, right - tray_width)] {
-    page.box(if is_accepted { :accepted } else { :rejected }, x, top, tray_width, height)
-    page.write(:heading, x + 14, top + 25, if is_accepted { "Accepted" } else { "Rejected" })
+    page.box(paper.side_tint(is_accepted), x, top, tray_width, height)
+    page.write(:heading, x + 14, top + 25, paper.side_name(is_accepted))
     for at, gem in puzzle.side(is_accepted) {
       center_x = x + 5 + at % columns * cell_width + cell_width / 2
       center_y = top + 27 + at / columns * row_height + row_height / 2

@@ -3,9 +3,11 @@
 set -eu
 
 largest=9223372036854775807
-for level in easy medium hard; do
-  "$PROGRAM" sheet $largest --level $level > printed
-  "$PROGRAM" sheet $largest -l $level -o saved
-  test -s saved
-  cmp printed saved
+for command in sheet key; do
+  for level in easy medium hard; do
+    "$PROGRAM" $command $largest --level $level > printed
+    "$PROGRAM" $command $largest -l $level -o saved
+    test -s saved
+    cmp printed saved
+  done
 done

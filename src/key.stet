@@ -1,0 +1,121 @@
+// The teacher's page: the rule, the answers, and why the likeliest other guesses are wrong.
+import ./evidence { Example }
+import ./gems { Feature }
+import ./guesses { WrongGuess }
+import ./paper { Page, Style, left, right }
+import ./puzzles { Puzzle }
+import ./rules
+
+const line_height = 19
+const guess_height = 122
+
+pub fn svg(puzzle: Puzzle) -> Text {
+  var page = Page("Teacher’s Key", puzzle)
+  rule_end = draw_rule(edit page, puzzle, 82)
+  answers_end = draw_answers(edit page, puzzle, rule_end + 30)
+
+  page.write(:heading, left, answers_end + 30, "The likeliest wrong guesses")
+  var end = answers_end + 34
+  for guess in puzzle.wrong_guesses {
+    draw_guess(edit page, puzzle, guess, end + 8)
+    end += 8 + guess_height
+  }
+
+  page.svg(end)
+}
+
+// This and the next function return the y at which their section ends.
+fn draw_rule(edit page: Page, puzzle: Puzzle, top: Int) -> Int {
+  rival_count = rules.repertoire().size - 1
+  var lines = wrap(:strong, "A gem is accepted if {puzzle.rule.wording()}.", 100)
+  lines += wrap(
+    :body,
+    "Any other gem is rejected. In a rule, “or” means one or more of its parts.",
+    110,
+  )
+  for feature in Feature.all {
+    if describe_pairs(puzzle, feature) is some(sentence) { lines += wrap(:body, sentence, 100) }
+  }
+
+  lines += wrap(
+    :body,
+    "The {puzzle.examples.size} examples knock out all {rival_count.with_commas()} competing rules.",
+    110,
+  )
+  height = lines.size * line_height + 22
+  page.box(:neutral, left, top, right - left, height)
+  write_lines(edit page, lines, top)
+  top + height
+}
+
+fn draw_answers(edit page: Page, puzzle: Puzzle, top: Int) -> Int {
+  page.write(:heading, left, top, "The five new gems")
+  for at, gem in puzzle.tests {
+    x = left + at * 154
+    is_accepted = puzzle.rule.accepts(gem)
+    page.box(paper.side_tint(is_accepted), x, top + 12, 144, 138)
+    page.gem(gem, x + 72, top + 64, "Gem {at + 1}")
+    page.write(:label, x + 72, top + 138, paper.side_name(is_accepted))
+  }
+
+  top + 150
+}
+
+fn draw_guess(edit page: Page, puzzle: Puzzle, guess: WrongGuess, top: Int) {
+  lines = wrap(:strong, "“Accepted if {guess.rule.wording()}.”", 80)
+    + refutation(puzzle, guess).flat_map(sentence => wrap(:body, sentence, 88))
+  page.box(:neutral, left, top, 606, guess_height)
+  write_lines(edit page, lines, top)
+
+  Example { gem, is_accepted } = guess.counterexample
+  page.box(paper.side_tint(is_accepted), right - 144, top, 144, guess_height)
+  page.gem(gem, right - 72, top + 54, "{puzzle.label(gem)}: {paper.side_name(is_accepted)}")
+}
+
+// Returns none if no pair differs in this feature.
+fn describe_pairs(puzzle: Puzzle, feature: Feature) -> Text? {
+  pairs = evidence.pairs(puzzle.examples).filter(pair => pair.feature == feature)
+  if pairs.is_empty() { return none }
+  names = pairs.first_items(3)
+    .map(pair => "{puzzle.label(pair.accepted)} with {puzzle.label(pair.rejected)}")
+  "A change of {feature} alone can move a gem: compare {names.join(", or ")}."
+}
+
+fn refutation(puzzle: Puzzle, guess: WrongGuess) -> List<Text> {
+  total = puzzle.examples.size
+  label = puzzle.label(guess.counterexample.gem)
+  var missed = List<Text>()
+  for at, gem in puzzle.tests {
+    if guess.rule.accepts(gem) != puzzle.rule.accepts(gem) { missed.push("Gem {at + 1}") }
+  }
+
+  [
+    "This fits {total - guess.misses} of the {total} examples.",
+    if guess.counterexample.is_accepted {
+      "But it would reject {label}, which is accepted."
+    } else {
+      "But it would accept {label}, which is rejected."
+    },
+    "A pupil who believes it will be wrong about {missed.join(", ")}.",
+  ]
+}
+
+fn write_lines(edit page: Page, lines: [(Style, Text)], box_top: Int) {
+  for at, (style, words) in lines {
+    page.write(style, left + 16, box_top + 25 + at * line_height, words)
+  }
+}
+
+// SVG doesn't wrap text. `width` counts characters.
+fn wrap(style: Style, paragraph: Str, width: Int) -> List<(Style, Text)> {
+  var lines = List<Text>()
+  for word in paragraph.words() {
+    if lines.last() is some(line) and line.char_count() + 1 + word.char_count() <= width {
+      lines[lines.size - 1].add(" {word}")
+    } else {
+      lines.push(word)
+    }
+  }
+
+  lines.map(line => (style, copy line))
+}

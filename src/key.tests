@@ -1,0 +1,23 @@
+test "lines break between words" {
+  expect wrap(:body, "it is “round” or a triangle", 13).map(line => copy line.1)
+    == ["it is “round”", "or a triangle"]
+  expect wrap(:body, "", 13).is_empty()
+}
+
+test "the longest guess fits in its box" {
+  for rule in rules.repertoire() {
+    expect wrap(:strong, "“Accepted if {rule.wording()}.”", 80).size <= 2
+  }
+}
+
+test "the key names pairs for just the rule's features, and refutes each guess" {
+  puzzle = Puzzle(each(0..5), each(puzzles.Level.all))
+  for feature in Feature.all {
+    is_used = puzzle.rule.conditions().any(condition => condition.feature == feature)
+    expect (describe_pairs(puzzle, feature) is not none) == is_used
+  }
+
+  page = svg(puzzle)
+  expect page.count("class='gem'") == 10
+  expect page.count("But it would reject A") + page.count("But it would accept R") == 5
+}
