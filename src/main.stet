@@ -2,12 +2,14 @@ import cli
 import io
 import ./key
 import ./puzzles { Puzzle }
+import ./rivals
 import ./sheet
 
 // Makes puzzles in which pupils guess the rule that sorted some gems.
 type Command =
-  | sheet(number: puzzles.Number, Options)  // draw the pupils' page, as SVG
-  | key(number: puzzles.Number, Options)    // draw the teacher's key, as SVG
+  | sheet(number: puzzles.Number, Options)   // draw the pupils' page, as SVG
+  | key(number: puzzles.Number, Options)     // draw the teacher's key, as SVG
+  | rivals(number: puzzles.Number, Options)  // list each competing rule, and what knocks it out
 
 data Options {
   level: puzzles.Level = :medium,  // whether the rule uses one, two or three features
@@ -22,6 +24,7 @@ fn main() -> u8 {
   match command {
     :sheet(number, options) => deliver(sheet.svg(Puzzle(number, options.level)), options.out)
     :key(number, options) => deliver(key.svg(Puzzle(number, options.level)), options.out)
+    :rivals(number, options) => deliver(rivals.listing(Puzzle(number, options.level)), options.out)
   }
 }
 

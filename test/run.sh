@@ -3,7 +3,7 @@
 set -eu
 
 largest=9223372036854775807
-for command in sheet key; do
+for command in sheet key rivals; do
   for level in easy medium hard; do
     "$PROGRAM" $command $largest --level $level > printed
     "$PROGRAM" $command $largest -l $level -o saved
