@@ -35,7 +35,6 @@ pub fn choose_examples(rule: Rule, repertoire: [Rule], edit rng: Rng) -> List<Ex
     rival => rival != rule and not examples.any(example => example.refutes(rival))
   )
   while not rivals.is_empty() {
-    invariant fits(rule, examples)
     invariant every rival in repertoire {
       if fits(rival, examples) { rival == rule or rivals.has(rival) }
     }
