@@ -18,3 +18,13 @@
    example that's on the sheet and that the guess really gets wrong.
 5. A gem's picture shows just the features that it was sorted by.
 6. The same number and level always give the same puzzle, so a key matches its sheet.
+
+## Other rules that a user would notice
+- A hidden rule uses only plain conditions, and puts at least 12 of the 96 gems on each side. Odd
+  ones, such as "has 0 or 3 flecks", appear only in competing rules.
+- Each tray has at least five examples, and every value of every feature appears in some example.
+- Pairs aren't marked on the sheet. The key names up to three for each feature of the rule.
+- Two or three of the test gems are accepted, in no set order.
+- All the gems of a puzzle have one color, which depends only on its number.
+- A page that would overflow A4 shrinks as a whole, so that gems of one size still look alike.
+- `--out` replaces a file that's already there.
