@@ -1,5 +1,6 @@
 // Puts a whole puzzle together from its number and level.
 import random { Rng }
+import ./conditions { Condition }
 import ./evidence { Example }
 import ./gems { Gem }
 import ./guesses { WrongGuess }
@@ -25,12 +26,28 @@ pub type Puzzle {
   pub readonly tests: List<Gem>,
   pub readonly wrong_guesses: List<WrongGuess>,
 }
+  claim is_fair_to_hide(@rule, @level)
   claim every example in @examples { example.is_accepted == @rule.accepts(example.gem) }
   claim every rival in rules.repertoire() {
     if evidence.fits(rival, @examples) { rival == @rule }
   }
   claim quiz.are_five_new_gems(@tests, @examples)
   claim every guess in @wrong_guesses { guesses.is_refuted(guess, @examples) }
+
+pub spec fn is_fair_to_hide(rule: Rule, level: Level) -> Bool {
+  accepted = gems.all_gems().count(gem => rule.accepts(gem))
+  rules.repertoire().has(rule)
+    and rule.conditions().size == level.feature_count
+    and rule.conditions().all(condition => not is_odd(condition))
+    and 12 <= accepted <= gems.all_gems().size - 12
+}
+
+// These are named, and not found by their `oddness`, so that a slip in that column is caught too.
+spec fn is_odd(condition: Condition) -> Bool {
+  condition is :round_or_square | :round_or_triangle | :teardrop_or_square | :pointed_top
+    or condition is :not_one_fleck | :not_two_flecks | :not_three_flecks
+    or condition is :odd_flecks | :even_flecks | :middle_flecks | :extreme_flecks
+}
 
 // A pupil whose rule explains every example never loses a mark, and is never told that it's wrong.
 pub proof fn good_reasoning_is_never_punished(puzzle: Puzzle, belief: Rule) {
@@ -63,6 +80,8 @@ pub fn Puzzle.label(self, gem: Gem) -> Text {
 
 // Any rule in the repertoire can be a rival, but only plain ones are hidden.
 fn hidden_rules(level: Level) -> List<Rule> {
+  claim every rule in result { is_fair_to_hide(rule, level) }
+
   all_gems = gems.all_gems()
   rules.repertoire().filter(rule => {
     if rule.conditions().size != level.feature_count or not is_plain(rule) { return false }
@@ -72,10 +91,14 @@ fn hidden_rules(level: Level) -> List<Rule> {
 }
 
 fn is_plain(rule: Rule) -> Bool {
+  claim if result { rule.conditions().all(condition => not is_odd(condition)) }
+
   rule.oddness() <= 2 and rule.conditions().all(condition => condition.oddness <= 1)
 }
 
 fn attempt(number: Number, level: Level, rule: Rule, edit rng: Rng) -> Puzzle? {
+  proved require is_fair_to_hide(rule, level)
+
   repertoire = rules.repertoire()
   var examples = evidence.choose_examples(rule, repertoire, edit rng)
   rng.shuffle(edit examples)  // Finding the pairs is the pupils' job.

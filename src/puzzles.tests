@@ -39,3 +39,18 @@ test "most attempts succeed, so the search soon ends" {
 test "a rule that large gems alone can pin down has a small example too" {
   expect_good(Puzzle(5, :hard))
 }
+
+test "a plain rule can be hidden, but not an odd or a lopsided one" {
+  expect hidden_rules(:easy).has(:just(:many_flecks))
+  expect not hidden_rules(:easy).has(:just(:extreme_flecks))
+  expect not hidden_rules(:medium).has(:both(:large, :odd_flecks))
+
+  // The smaller side has 12 gems for the first of these, and 8 for the others.
+  expect hidden_rules(:medium).has(:both(:round, :large))
+  expect not hidden_rules(:medium).has(:both(:round, :star))
+  expect not hidden_rules(:medium).has(:either(:not_round, :faceted))
+
+  // At least one of three conditions is of the plainest kind.
+  expect hidden_rules(:hard).has(:all_three(:not_round, :faceted, :many_flecks))
+  expect not hidden_rules(:hard).has(:all_three(:not_round, :not_star, :many_flecks))
+}
