@@ -27,6 +27,11 @@ pub fn Gem.value(self, feature: Feature) -> Value {
 
 // Returns none unless the two gems differ in exactly one feature.
 pub fn Gem.only_difference(self, other: Gem) -> Feature? {
+  claim (result == :outline) == (other != self and other == Gem { ..self, outline: other.outline })
+  claim (result == :size) == (other != self and other == Gem { ..self, size: other.size })
+  claim (result == :facets) == (other != self and other == Gem { ..self, facets: other.facets })
+  claim (result == :flecks) == (other != self and other == Gem { ..self, flecks: other.flecks })
+
   var found: Feature? = none
   for feature in Feature.all {
     if @value(feature) == other.value(feature) { continue }
@@ -38,6 +43,9 @@ pub fn Gem.only_difference(self, other: Gem) -> Feature? {
 }
 
 pub fn all_gems() -> List<Gem> {
+  claim result.size == 96
+  claim every gem: Gem { result.has(gem) }
+
   var gems = List<Gem>()
   for outline in Outline.all {
     for size in GemSize.all {

@@ -51,9 +51,14 @@ spec fn is_odd(condition: Condition) -> Bool {
 
 // A pupil whose rule explains every example never loses a mark, and is never told that it's wrong.
 pub proof fn good_reasoning_is_never_punished(puzzle: Puzzle, belief: Rule) {
-  require rules.repertoire().has(belief), evidence.fits(belief, puzzle.examples)
+  require rules.mentions_no_feature_twice(belief), evidence.fits(belief, puzzle.examples)
   claim every gem in puzzle.tests { belief.accepts(gem) == puzzle.rule.accepts(gem) }
   claim every guess in puzzle.wrong_guesses { guess.rule != belief }
+
+  listed = rules.put_in_order(belief)
+  prove rules.repertoire().has(listed)
+  prove evidence.fits(listed, puzzle.examples)
+  prove listed == puzzle.rule
 }
 
 pub fn Puzzle.new(number: Number, level: Level) -> Puzzle {
