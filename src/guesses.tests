@@ -1,4 +1,5 @@
 import ./gems
+import ./puzzles { Level, Puzzle }
 
 // These are sorted by "round and large".
 const shown = [
@@ -35,4 +36,26 @@ test "a guess that explains no accepted gem comes last, even if it misses fewer 
   found = likeliest([:just(:triangle), :just(:round)], lopsided)
   expect found.map(guess => (guess.rule, guess.misses))
     == [(:just(:round), 2), (:just(:triangle), 1)]
+}
+
+// How many accepted and rejected examples a rule misses, and how odd it is.
+fn flaws(rule: Rule, examples: [Example]) -> [Int; 3] {
+  [
+    examples.count(example => example.is_accepted and not rule.accepts(example.gem)),
+    examples.count(example => not example.is_accepted and rule.accepts(example.gem)),
+    rule.oddness(),
+  ]
+}
+
+test "no guess is passed over for one of its length that's worse in some way and better in none" {
+  puzzle = Puzzle(each(0..3), each(Level.all))
+  chosen = puzzle.wrong_guesses.map(guess => guess.rule)
+  passed_over = rules.repertoire().filter(rule => rule != puzzle.rule and not chosen.has(rule))
+  for guess in chosen {
+    ours = flaws(guess, puzzle.examples)
+    for other in passed_over.filter(rule => rule.conditions().size == guess.conditions().size) {
+      theirs = flaws(other, puzzle.examples)
+      expect ours == theirs or [0, 1, 2].any(at => ours[at] < theirs[at])
+    }
+  }
 }

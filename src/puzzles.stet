@@ -32,7 +32,10 @@ pub type Puzzle {
     if evidence.fits(rival, @examples) { rival == @rule }
   }
   claim quiz.are_five_new_gems(@tests, @examples)
-  claim every guess in @wrong_guesses { guesses.is_refuted(guess, @examples) }
+  claim @wrong_guesses.size == 5
+  claim every guess in @wrong_guesses {
+    rules.repertoire().has(guess.rule) and guesses.is_refuted(guess, @examples)
+  }
 
 pub spec fn is_fair_to_hide(rule: Rule, level: Level) -> Bool {
   accepted = gems.all_gems().count(gem => rule.accepts(gem))
@@ -108,6 +111,7 @@ fn attempt(number: Number, level: Level, rule: Rule, edit rng: Rng) -> Puzzle? {
   var examples = evidence.choose_examples(rule, repertoire, edit rng)
   rng.shuffle(edit examples)  // Finding the pairs is the pupils' job.
 
+  proof guesses.enough_rules_are_wrong(rule, repertoire, examples)
   wrong_guesses = guesses.likeliest(repertoire, examples)
   tests = try quiz.choose_tests(rule, examples, wrong_guesses.map(guess => guess.rule), edit rng)
   Puzzle { number, level, rule, examples, tests, wrong_guesses }

@@ -9,7 +9,8 @@ fn expect_good(puzzle: Puzzle) {
     expect gems.all_gems().all(gem => shown.has(gem.value(feature)))
   }
 
-  expect puzzle.wrong_guesses.size == 5
+  expect puzzle.wrong_guesses.map(guess => guess.rule.conditions().size) == [1, 1, 2, 2, 3]
+  expect Set.of(puzzle.wrong_guesses.map(guess => guess.rule)).size == 5
   for guess in puzzle.wrong_guesses {
     expect puzzle.tests.any(gem => guess.rule.accepts(gem) != puzzle.rule.accepts(gem))
   }
