@@ -32,7 +32,9 @@ pub type Puzzle {
     if evidence.fits(rival, @examples) { rival == @rule }
   }
   claim quiz.are_five_new_gems(@tests, @examples)
+  claim quiz.are_balanced(@tests, @rule)
   claim @wrong_guesses.size == 5
+  claim every guess in @wrong_guesses { quiz.is_caught(guess.rule, @tests, @rule) }
   claim every guess in @wrong_guesses {
     rules.repertoire().has(guess.rule) and guesses.is_refuted(guess, @examples)
   }

@@ -55,3 +55,22 @@ test "a plain rule can be hidden, but not an odd or a lopsided one" {
   expect hidden_rules(:hard).has(:all_three(:not_round, :faceted, :many_flecks))
   expect not hidden_rules(:hard).has(:all_three(:not_round, :not_star, :many_flecks))
 }
+
+test "the order of the gems gives nothing away" {
+  set_time_limit(120s)
+  made = List.filled_by(300, number => Puzzle(number, Level.all[number % 3]))
+
+  // There are 20 ways to accept two or three of five gems, so each should come up about 15 times.
+  var answer_counts = Map<List<Bool>, Int>()
+  for puzzle in made {
+    answer_counts.increment(puzzle.tests.map(gem => puzzle.rule.accepts(gem)))
+  }
+
+  expect answer_counts.size == 20
+  for _, count in answer_counts { expect count is 5..=30 }
+
+  // In the order that the examples are picked, A1 and R1 would always be a pair.
+  led_by_pair =
+    made.count(puzzle => puzzle.side(true)[0].only_difference(puzzle.side(false)[0]) is not none)
+  expect led_by_pair <= made.size / 3
+}

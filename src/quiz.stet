@@ -14,10 +14,23 @@ spec fn are_new(tests: [Gem], examples: [Example]) -> Bool {
   }
 }
 
+// Ticking the same box five times never earns more than three marks.
+pub spec fn are_balanced(tests: [Gem], rule: Rule) -> Bool {
+  2 <= tests.count(gem => rule.accepts(gem)) <= 3
+}
+
+pub spec fn is_caught(guess: Rule, tests: [Gem], rule: Rule) -> Bool {
+  any gem in tests { guess.accepts(gem) != rule.accepts(gem) }
+}
+
 // Returns none if the examples have used up a side, or if the gems that were picked would give full
 // marks to one of the wrong guesses.
 pub fn choose_tests(rule: Rule, examples: [Example], wrong: [Rule], edit rng: Rng) -> List<Gem>? {
   claim if result is some(chosen) { are_five_new_gems(chosen, examples) }
+  claim if result is some(chosen) { are_balanced(chosen, rule) }
+  claim if result is some(chosen) {
+    every guess in wrong { is_caught(guess, chosen, rule) }
+  }
 
   var candidates = gems.all_gems()
   rng.shuffle(edit candidates)
@@ -29,6 +42,8 @@ pub fn choose_tests(rule: Rule, examples: [Example], wrong: [Rule], edit rng: Rn
   var tests = List<Gem>(), uncaught = copy wrong
   for at, answer in answers {
     invariant tests.size == at and are_new(tests, examples)
+    invariant tests.count(gem => rule.accepts(gem)) == answers[..at].count_of(true)
+    invariant every guess in wrong { uncaught.has(guess) or is_caught(guess, tests, rule) }
 
     unused = candidates.filter(gem => {
       rule.accepts(gem) == answer
