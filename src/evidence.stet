@@ -20,15 +20,45 @@ pub spec fn fits(rule: Rule, examples: [Example]) -> Bool {
   every example in examples { rule.accepts(example.gem) == example.is_accepted }
 }
 
+pub spec fn has_no_repeat(examples: [Example]) -> Bool { examples.all_distinct(example => example) }
+
+pub spec fn shows_values_of(examples: [Example], gem: Gem) -> Bool {
+  examples.any(example => example.gem.outline == gem.outline)
+    and examples.any(example => example.gem.size == gem.size)
+    and examples.any(example => example.gem.facets == gem.facets)
+    and examples.any(example => example.gem.flecks == gem.flecks)
+}
+
+pub spec fn has_pair(examples: [Example], feature: Feature) -> Bool {
+  any a in examples {
+    any b in examples {
+      a.is_accepted and not b.is_accepted and a.gem.only_difference(b.gem) == feature
+    }
+  }
+}
+
+// A side has five examples, unless the rule puts fewer gems than that on it.
+pub spec fn is_side_filled(examples: [Example], rule: Rule, side: Bool) -> Bool {
+  examples.count(example => example.is_accepted == side)
+    >= min(5, gems.all_gems().count(gem => rule.accepts(gem) == side))
+}
+
 pub fn choose_examples(rule: Rule, repertoire: [Rule], edit rng: Rng) -> List<Example> {
   claim fits(rule, result)
   claim every rival in repertoire {
     if fits(rival, result) { rival == rule }
   }
 
+  claim has_no_repeat(result)
+  claim every gem: Gem { shows_values_of(result, gem) }
+  claim every condition in rule.conditions() { has_pair(result, condition.feature) }
+  claim is_side_filled(result, rule, true) and is_side_filled(result, rule, false)
+
   // The shuffle breaks ties.
   var candidates = gems.all_gems().map(gem => example_of(rule, gem))
   rng.shuffle(edit candidates)
+  prove fits(rule, candidates)
+  prove every gem: Gem { candidates.has(example_of(rule, gem)) }
 
   var examples = opening_gems(rule, candidates).map(gem => example_of(rule, gem))
   var rivals = repertoire.filter(
@@ -39,16 +69,53 @@ pub fn choose_examples(rule: Rule, repertoire: [Rule], edit rng: Rng) -> List<Ex
       if fits(rival, examples) { rival == rule or rivals.has(rival) }
     }
 
+    invariant every rival in rivals { fits(rival, examples) }
+    invariant has_no_repeat(examples)
+    invariant every condition in rule.conditions() { has_pair(examples, condition.feature) }
+
     example = example_of(rule, most_telling(candidates, examples, rivals))
     rivals.retain(rival => not example.refutes(rival))
     examples.push(example)
   }
 
   round_out(edit examples, candidates)
+  prove every gem: Gem { not example_of(rule, gem).fills_gap(examples) }
+  proof no_gap_means_every_value(examples, rule)
+  proof no_gap_means_filled(examples, rule, true)
+  proof no_gap_means_filled(examples, rule, false)
   examples
 }
 
+proof fn no_gap_means_every_value(examples: [Example], rule: Rule) {
+  require examples.size <= 1 << 48
+  require every gem: Gem { not example_of(rule, gem).fills_gap(examples) }
+  claim every gem: Gem { shows_values_of(examples, gem) }
+
+  prove every gem: Gem { shows_values_of(examples, gem) } by {
+    prove not example_of(rule, gem).fills_gap(examples)
+  }
+}
+
+proof fn no_gap_means_filled(examples: [Example], rule: Rule, side: Bool) {
+  require examples.size <= 1 << 48
+  require every gem: Gem { not example_of(rule, gem).fills_gap(examples) }
+  claim is_side_filled(examples, rule, side)
+
+  shown = examples.filter(example => example.is_accepted == side).map(example => example.gem)
+  available = gems.all_gems().filter(gem => rule.accepts(gem) == side)
+  if shown.size < 5 {
+    prove every gem in available { shown.has(gem) } by { prove examples.has(example_of(rule, gem)) }
+    pigeonhole(available, gem => gem, shown)
+  }
+}
+
 pub fn pairs(examples: [Example]) -> List<Pair> {
+  claim every pair in result {
+    examples.has(Example { gem: pair.accepted, is_accepted: true })
+      and examples.has(Example { gem: pair.rejected, is_accepted: false })
+      and pair.accepted.only_difference(pair.rejected) == pair.feature
+  }
+
   examples.filter(example => example.is_accepted).flat_map(accepted => {
     examples.filter_map(rejected => {
       Pair {
@@ -69,9 +136,18 @@ fn example_of(rule: Rule, gem: Gem) -> Example { Example { gem, is_accepted: rul
 
 // Returns the gems of one pair for each feature that the rule uses. Pairs may share a gem.
 fn opening_gems(rule: Rule, candidates: [Example]) -> List<Gem> {
+  proved require fits(rule, candidates)
+  claim result.all_distinct(gem => gem)
+  claim every condition in rule.conditions() { has_gems_of_pair(result, rule, condition.feature) }
+
   all_pairs = pairs(candidates)
   var opening = List<Gem>()
-  for condition in rule.conditions() {
+  for at, condition in rule.conditions() {
+    invariant opening.all_distinct(gem => gem)
+    invariant every done in rule.conditions()[..at] {
+      has_gems_of_pair(opening, rule, done.feature)
+    }
+
     pair = all_pairs.first_where(each => each.feature == condition.feature)
       else panic("every condition of a rule in the repertoire decides some gem")
     opening.push_unique(pair.accepted)
@@ -81,7 +157,19 @@ fn opening_gems(rule: Rule, candidates: [Example]) -> List<Gem> {
   opening
 }
 
+spec fn has_gems_of_pair(chosen: [Gem], rule: Rule, feature: Feature) -> Bool {
+  any a in chosen {
+    any b in chosen {
+      rule.accepts(a) and not rule.accepts(b) and a.only_difference(b) == feature
+    }
+  }
+}
+
 fn most_telling(candidates: [Example], shown: [Example], rivals: [Rule]) -> Gem {
+  claim any best in candidates {
+    best.gem == result and any rival in rivals { best.refutes(rival) }
+  }
+
   best = candidates.max_by(candidate => {
     weight = if candidate.completes_pair(shown) { pair_weight } else { 1 }
     weight * rivals.count(rival => candidate.refutes(rival))
@@ -99,6 +187,8 @@ fn most_telling(candidates: [Example], shown: [Example], rivals: [Rule]) -> Gem 
 fn round_out(edit examples: List<Example>, candidates: [Example]) {
   claim every example in old examples { examples.has(example) }
   claim every example in examples { (old examples).has(example) or candidates.has(example) }
+  claim every candidate in candidates { not candidate.fills_gap(examples) }
+  claim if has_no_repeat(old examples) { has_no_repeat(examples) }
 
   loop {
     wanted = candidates.filter(candidate => candidate.fills_gap(examples))

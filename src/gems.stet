@@ -43,7 +43,7 @@ pub fn Gem.only_difference(self, other: Gem) -> Feature? {
 }
 
 pub fn all_gems() -> List<Gem> {
-  claim result.size == 96
+  claim result.size == 96 and result.all_distinct(gem => gem)
   claim every gem: Gem { result.has(gem) }
 
   var gems = List<Gem>()

@@ -31,6 +31,11 @@ pub type Puzzle {
   claim every rival in rules.repertoire() {
     if evidence.fits(rival, @examples) { rival == @rule }
   }
+  claim @examples.all_distinct(example => example.gem)
+  claim @examples.count(example => example.is_accepted) >= 5
+  claim @examples.count(example => not example.is_accepted) >= 5
+  claim every gem: Gem { evidence.shows_values_of(@examples, gem) }
+  claim every condition in @rule.conditions() { evidence.has_pair(@examples, condition.feature) }
   claim quiz.are_five_new_gems(@tests, @examples)
   claim quiz.are_balanced(@tests, @rule)
   claim @wrong_guesses.size == 5
