@@ -115,6 +115,11 @@ fn draw_facets(gem: Gem, stone: Stone) -> List<Html> {
 fn fleck_places(count: Flecks) -> List<(Int, Int)> {
   claim result.size == count
 
+  // No two flecks touch: with its ring, one is just under 15 units across.
+  claim every i, a in result {
+    every b in result[..i] { (a.0 - b.0).power(2) + (a.1 - b.1).power(2) >= 15 * 15 }
+  }
+
   match count {
     0 => []
     1 => [(0, 0)]

@@ -187,4 +187,5 @@ def main():
             check_rivals(run("rivals", number, level), sheet, rules)
 
 
-main()
+if __name__ == "__main__":
+    main()

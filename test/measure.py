@@ -1,0 +1,188 @@
+#!/usr/bin/env python3
+"""Measures the pages as they'd be printed, to check that a pupil can see what solve.py reads.
+
+solve.py tells features apart by any difference in the SVG, however slight. The limits here are
+about eyes and photocopiers, and aren't taken from the program. Lengths are in millimeters.
+An argument sets how many numbers are tried.
+"""
+import itertools
+import math
+import re
+import sys
+import xml.etree.ElementTree as ET
+
+from solve import GEMS, SVG, read_gem, run
+
+MIN_SIZE_RATIO = 1.4  # Any large gem against any small one, whatever their outlines.
+MIN_GEM_WIDTH = 6
+MIN_FLECK_WIDTH = 1
+MIN_LINE_WIDTH = 0.1
+MIN_GAP = 0.3
+MIN_CONTRAST = 3  # WCAG's limit for graphics. It compares lightness, so it holds in gray too.
+
+# The share of its bounding box that each outline fills.
+FULLNESS = {"square": 1, "round": math.pi / 4, "teardrop": 2 / 3, "triangle": 1 / 2}
+
+
+def numbers(text):
+    return [float(number) for number in re.findall(r"-?[\d.]+", text)]
+
+
+def contrast(*colors):
+    def luminance(color):
+        channels = [(byte / 255) ** 2.2 for byte in bytes.fromhex(color[1:])]
+        return 0.2126 * channels[0] + 0.7152 * channels[1] + 0.0722 * channels[2]
+
+    dark, light = sorted(map(luminance, colors))
+    return (light + 0.05) / (dark + 0.05)
+
+
+def frame_of(element, origin, scale):
+    """Applies an element's transform. A point is a complex number, x + yi."""
+    for name, arguments in re.findall(r"(\w+)\((.*?)\)", element.get("transform", "")):
+        if name == "translate":
+            origin += scale * complex(*numbers(arguments))
+        else:
+            assert name == "scale"
+            scale *= float(arguments)
+    return origin, scale
+
+
+def points_on_arc(start, end, radius):
+    """Follows the short, clockwise arc."""
+    half = (end - start) / 2
+    center = start + half + 1j * half / abs(half) * math.sqrt(radius**2 - abs(half) ** 2)
+    turn = (end - center) / (start - center)
+    return [center + (start - center) * turn ** (step / 4) for step in range(1, 4)] + [end]
+
+
+class Bounds:
+    def __init__(self, points):
+        xs, ys = [point.real for point in points], [point.imag for point in points]
+        self.left, self.right, self.top, self.bottom = min(xs), max(xs), min(ys), max(ys)
+        self.width, self.height = self.right - self.left, self.bottom - self.top
+
+
+class Shape:
+    """A convex path that runs clockwise."""
+
+    def __init__(self, path, *frame):
+        origin, scale = frame_of(path, *frame)
+        points = []
+        for command, arguments in re.findall(r"([MLA])([^A-Z]+)", path.get("d")):
+            *options, x, y = numbers(arguments)
+            if command == "A":
+                assert options[1:] == [options[0], 0, 0, 1]
+                points += points_on_arc(points[-1], complex(x, y), options[0])
+            else:
+                points.append(complex(x, y))
+        self.points = [origin + scale * point for point in points]
+        self.sides = [(a, b) for a, b in itertools.pairwise(self.points + self.points[:1]) if a != b]
+        self.bounds = Bounds(self.points)
+        self.area = sum((a.conjugate() * b).imag for a, b in self.sides) / 2
+        self.line_width = scale * float(path.get("stroke-width"))
+
+    def depth(self, point):
+        """How far inside the shape a point is."""
+        return min(((point - a) / (b - a)).imag * abs(b - a) for a, b in self.sides)
+
+
+class Picture:
+    def __init__(self, group, page_scale):
+        self.group, self.gem = group, read_gem(group)
+        self.origin, self.scale = frame_of(group, 0, page_scale)
+        paths = group.findall(SVG + "path")
+        self.edge, *self.facets = [Shape(path, self.origin, self.scale) for path in paths]
+        self.bounds = self.edge.bounds
+
+
+class Page:
+    def __init__(self, source):
+        self.root = ET.fromstring(source)
+        assert (self.root.get("width"), self.root.get("height")) == ("210mm", "297mm")
+        _, _, width, height = numbers(self.root.get("viewBox"))
+        self.scale = min(210 / width, 297 / height)
+        self.pictures = [Picture(group, self.scale) for group in self.root.findall(SVG + "g")]
+        self.stone = [stop.get("stop-color") for stop in self.root.find(".//*[@id='stone']")]
+
+
+def check_outline(picture):
+    outline, bounds = picture.gem[0], picture.bounds
+    assert bounds.width >= MIN_GEM_WIDTH, "a gem is tiny"
+    fullness = picture.edge.area / (bounds.width * bounds.height)
+    assert abs(fullness - FULLNESS[outline]) < 0.03, f"a gem doesn't look {outline}"
+    if outline in ("round", "square"):
+        assert math.isclose(bounds.width, bounds.height, rel_tol=0.03), "a gem is squashed"
+
+
+def check_lines(picture, stone):
+    for shape, path in zip([picture.edge, *picture.facets], picture.group):
+        ink = path.get("stroke", picture.group.get("stroke"))
+        assert shape.line_width >= MIN_LINE_WIDTH, "a line is too thin to print"
+        assert all(contrast(ink, color) >= MIN_CONTRAST for color in stone), "a line is faint"
+        assert path.get("fill") in ["url(#stone)", *stone], "a gem has a color of its own"
+
+
+def check_facets(picture):
+    if picture.gem[2] == "star":
+        [center] = {wedge.points[0] for wedge in picture.facets}
+        tips = {wedge.points[1] for wedge in picture.facets}
+        assert picture.edge.depth(center) > picture.bounds.width / 4, "a star is off center"
+        assert len(tips) >= 5 and tips <= set(picture.edge.points), "a star lacks rays"
+    if picture.gem[2] == "step":
+        assert len(picture.facets) >= 2, "one ring isn't steps"
+        for outer, inner in itertools.pairwise([picture.edge, *picture.facets]):
+            gap = min(map(outer.depth, inner.points)) - (outer.line_width + inner.line_width) / 2
+            assert gap >= MIN_GAP, "two steps run together"
+            assert inner.bounds.width > picture.bounds.width / 3, "flecks would hide a step"
+
+
+def check_flecks(picture, stone):
+    circles = picture.group.findall(SVG + "circle")
+    assert picture.group[1 + len(picture.facets) :] == circles, "a fleck is painted over"
+    flecks = []
+    for circle in circles:
+        x, y, radius, ring = (
+            picture.scale * float(circle.get(name)) for name in ("cx", "cy", "r", "stroke-width")
+        )
+        center, reach = picture.origin + complex(x, y), radius + ring / 2
+        ink = circle.get("fill")
+        assert 2 * radius - ring >= MIN_FLECK_WIDTH, "a fleck is too small to count"
+        assert all(contrast(ink, color) >= MIN_CONTRAST for color in stone), "a fleck is faint"
+        assert picture.edge.depth(center) >= reach + MIN_GAP, "a fleck is off its gem"
+        flecks.append((center, reach))
+    for (a, a_reach), (b, b_reach) in itertools.combinations(flecks, 2):
+        assert abs(a - b) >= a_reach + b_reach, "two flecks overlap"
+
+
+def check_sizes(page):
+    spans = {"small": [], "large": []}
+    for picture in page.pictures:
+        spans[picture.gem[1]].append(max(picture.bounds.width, picture.bounds.height))
+    for small, large in itertools.product(spans["small"], spans["large"]):
+        assert large >= MIN_SIZE_RATIO * small, "a small gem could pass for a large one"
+
+
+def check_gems(page):
+    check_sizes(page)
+    for picture in page.pictures:
+        check_outline(picture)
+        check_lines(picture, page.stone)
+        check_facets(picture)
+        check_flecks(picture, page.stone)
+
+
+def main():
+    count = int(sys.argv[1]) if sys.argv[1:] else 25
+    seen = set()
+    for number in range(count):
+        for level in ["easy", "medium", "hard"]:
+            print("puzzle", number, level, flush=True)
+            sheet, key = (Page(run(command, number, level)) for command in ("sheet", "key"))
+            for page in sheet, key:
+                check_gems(page)
+                seen |= {picture.gem for picture in page.pictures}
+    assert seen == GEMS, "some gem was never measured"
+
+
+main()
