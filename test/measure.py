@@ -62,6 +62,18 @@ class Bounds:
         self.left, self.right, self.top, self.bottom = min(xs), max(xs), min(ys), max(ys)
         self.width, self.height = self.right - self.left, self.bottom - self.top
 
+    def contains(self, other):
+        across = self.left <= other.left and other.right <= self.right
+        return across and self.top <= other.top and other.bottom <= self.bottom
+
+    def overlaps(self, other):
+        across = self.left < other.right and other.left < self.right
+        return across and self.top < other.bottom and other.top < self.bottom
+
+
+# A4, less the margin that a printer can't reach.
+PRINTABLE = Bounds([5 + 5j, 205 + 292j])
+
 
 class Shape:
     """A convex path that runs clockwise."""
@@ -104,6 +116,31 @@ class Page:
         self.scale = min(210 / width, 297 / height)
         self.pictures = [Picture(group, self.scale) for group in self.root.findall(SVG + "g")]
         self.stone = [stop.get("stop-color") for stop in self.root.find(".//*[@id='stone']")]
+        self.boxes = {rect: self.bounds_of_box(rect) for rect in self.root.findall(SVG + "rect[@x]")}
+        self.texts = {text: self.bounds_of_text(text) for text in self.root.findall(SVG + "text")}
+
+    def lengths(self, element, *names):
+        return [self.scale * float(element.get(name)) for name in names]
+
+    def bounds_of_box(self, rect):
+        x, y, width, height = self.lengths(rect, "x", "y", "width", "height")
+        return Bounds([complex(x, y), complex(x + width, y + height)])
+
+    def bounds_of_text(self, text):
+        """The true width depends on the reader's font, so this is a low estimate."""
+        x, y, size = self.lengths(text, "x", "y", "font-size")
+        width = 0.4 * size * len(text.text)
+        left = x - width * {"start": 0, "middle": 0.5, "end": 1}[text.get("text-anchor")]
+        return Bounds([complex(left, y - 0.7 * size), complex(left + width, y)])
+
+    def tints_behind(self, pattern):
+        """Returns the colors of the boxes that hold matching text."""
+        return {
+            (rect.get("fill"), rect.get("stroke"))
+            for text, words in self.texts.items()
+            for rect, box in self.boxes.items()
+            if box.contains(words) and re.search(pattern, text.text)
+        }
 
 
 def check_outline(picture):
@@ -172,17 +209,45 @@ def check_gems(page):
         check_flecks(picture, page.stone)
 
 
+def check_layout(page):
+    gems = {picture.group: picture.bounds for picture in page.pictures}
+    places = gems | page.boxes | page.texts
+    assert all(map(PRINTABLE.contains, places.values())), "something is off the paper"
+    in_painting_order = [element for element in page.root if element in places]
+    for below, above in itertools.combinations(in_painting_order, 2):
+        if places[below].overlaps(places[above]):
+            is_boxed = below in page.boxes and places[below].contains(places[above])
+            assert is_boxed, f"{above.attrib} runs into {below.attrib}"
+
+
+def check_pairing(sheet, key, name):
+    for page in sheet, key:
+        assert name in [text.text for text in page.texts], "a page doesn't name its puzzle"
+    assert len(sheet.tints_behind(r"^Gem \d$")) == 1, "the sheet's colors give answers away"
+    [accepted], [rejected] = key.tints_behind("Accepted$"), key.tints_behind("Rejected$")
+    assert accepted != rejected
+    assert sheet.tints_behind(r"^A\d+$") == {accepted}, "the key's colors aren't the sheet's"
+    assert sheet.tints_behind(r"^R\d+$") == {rejected}, "the key's colors aren't the sheet's"
+
+
 def main():
     count = int(sys.argv[1]) if sys.argv[1:] else 25
-    seen = set()
+    seen, page_scales = set(), set()
     for number in range(count):
+        colors = set()
         for level in ["easy", "medium", "hard"]:
             print("puzzle", number, level, flush=True)
             sheet, key = (Page(run(command, number, level)) for command in ("sheet", "key"))
+            check_pairing(sheet, key, f"Puzzle {number}, {level}")
             for page in sheet, key:
                 check_gems(page)
+                check_layout(page)
+                colors |= {(picture.group.get("stroke"), *page.stone) for picture in page.pictures}
                 seen |= {picture.gem for picture in page.pictures}
+                page_scales.add(page.scale)
+        assert len(colors) == 1, "one number's gems differ in color"
     assert seen == GEMS, "some gem was never measured"
+    assert len(page_scales) > 1, "no page that had to shrink was measured"
 
 
 main()
