@@ -1,5 +1,5 @@
 // These tests run the real main on a simulated machine.
-import server/scenarios { CommandResult, read_file, run_command }
+import server/scenarios { CommandResult, read_file, run_command, write_file }
 
 fn with_tool(scene: fn()) { scenarios.run(main, autostart: false, scene) }
 
@@ -14,6 +14,15 @@ test "the sheet is printed or saved" with scenarios {
 test "the key is for the same puzzle" with scenarios {
   with_tool(() => {
     expect run_command("key 8 -l hard") == CommandResult { stdout: key.svg(Puzzle(8, :hard)) }
+  })
+}
+
+test "--out replaces a longer file that's already there" with scenarios {
+  with_tool(() => {
+    page = key.svg(Puzzle(8, :medium))
+    write_file("a.svg", page + "left over")
+    expect run_command("key 8 --out a.svg") == CommandResult {}
+    expect read_file("a.svg") == page
   })
 }
 

@@ -83,6 +83,12 @@ pub fn Puzzle.new(number: Number, level: Level) -> Puzzle {
 pub fn Puzzle.name(self) -> Text { "Puzzle {@number}, {@level.name}" }
 
 pub fn Puzzle.side(self, is_accepted: Bool) -> List<Gem> {
+  // A tray has every example that the rule puts there, and no other gem.
+  claim every gem: Gem {
+    result.has(gem)
+      == (@rule.accepts(gem) == is_accepted and @examples.any(example => example.gem == gem))
+  }
+
   @examples.filter(example => example.is_accepted == is_accepted).map(example => example.gem)
 }
 

@@ -131,15 +131,18 @@ class SolvedSheet:
         return "Accepted" if gem in self.rule else "Rejected"
 
 
-def check_key(source, sheet):
+def check_key(source, sheet, rules):
     gems, prose = read_page(source)
     assert read_rule(re.search(r"A gem is accepted if (.*?)\.", prose)[1]) == sheet.rule
+    assert f"The {len(sheet.examples)} examples knock out all {len(rules) - 1:,} competing" in prose
+    assert [caption for _, caption, _ in gems[:5]] == list(sheet.tests)
     for gem, caption, nearby in gems[:5]:
         assert sheet.tests[caption] == gem and nearby == [caption, sheet.side(gem)]
 
     comparisons = re.findall(r"A change of (\w+) alone.*?compare (.*?)\.", prose)
     assert comparisons
     for feature, pairs in comparisons:
+        assert len(pairs.split(", or ")) <= 3
         for pair in pairs.split(", or "):
             a, b = (sheet.examples[label] for label in pair.split(" with "))
             assert [name for name, x, y in zip(FEATURES, a, b) if x != y] == [feature]
@@ -162,13 +165,15 @@ def check_key(source, sheet):
 
 
 def check_rivals(listing, sheet, rules):
-    listed = set()
+    listed, ranks = set(), []
     for line in listing.splitlines():
         words, labels = line.split(": ")
         rival = read_rule(words)
         assert labels.split() == sheet.missed(rival, sheet.examples), line
         listed.add(rival)
+        ranks.append((words.count("it "), len(labels.split())))
     assert listed == rules - {sheet.rule}
+    assert ranks == sorted(ranks), "short rules and near misses don't come first"
 
 
 def run(command, number, level):
@@ -182,7 +187,7 @@ def main():
     for number, level in itertools.product(range(count), ["easy", "medium", "hard"]):
         print("puzzle", number, level, flush=True)
         sheet = SolvedSheet(run("sheet", number, level), rules)
-        check_key(run("key", number, level), sheet)
+        check_key(run("key", number, level), sheet, rules)
         if number == 0:
             check_rivals(run("rivals", number, level), sheet, rules)
 
