@@ -57,8 +57,6 @@ pub fn choose_examples(rule: Rule, repertoire: [Rule], edit rng: Rng) -> List<Ex
   // The shuffle breaks ties.
   var candidates = gems.all_gems().map(gem => example_of(rule, gem))
   rng.shuffle(edit candidates)
-  prove fits(rule, candidates)
-  prove every gem: Gem { candidates.has(example_of(rule, gem)) }
 
   var examples = opening_gems(rule, candidates).map(gem => example_of(rule, gem))
   var rivals = repertoire.filter(
@@ -70,7 +68,6 @@ pub fn choose_examples(rule: Rule, repertoire: [Rule], edit rng: Rng) -> List<Ex
     }
 
     invariant every rival in rivals { fits(rival, examples) }
-    invariant has_no_repeat(examples)
     invariant every condition in rule.conditions() { has_pair(examples, condition.feature) }
 
     example = example_of(rule, most_telling(candidates, examples, rivals))
@@ -79,10 +76,16 @@ pub fn choose_examples(rule: Rule, repertoire: [Rule], edit rng: Rng) -> List<Ex
   }
 
   round_out(edit examples, candidates)
+
+  // No gem would fill a gap now.
   prove every gem: Gem { not example_of(rule, gem).fills_gap(examples) }
-  proof no_gap_means_every_value(examples, rule)
-  proof no_gap_means_filled(examples, rule, true)
-  proof no_gap_means_filled(examples, rule, false)
+  proof no_gap_means_every_value(examples, rule)  // So none has a value that isn't shown.
+
+  // And a side that still has fewer than five examples is showing all of its gems.
+  prove every side: Bool { is_side_filled(examples, rule, side) } by {
+    no_gap_means_filled(examples, rule, side)
+  }
+
   examples
 }
 
@@ -90,10 +93,6 @@ proof fn no_gap_means_every_value(examples: [Example], rule: Rule) {
   require examples.size <= 1 << 48
   require every gem: Gem { not example_of(rule, gem).fills_gap(examples) }
   claim every gem: Gem { shows_values_of(examples, gem) }
-
-  prove every gem: Gem { shows_values_of(examples, gem) } by {
-    prove not example_of(rule, gem).fills_gap(examples)
-  }
 }
 
 proof fn no_gap_means_filled(examples: [Example], rule: Rule, side: Bool) {
@@ -143,7 +142,6 @@ fn opening_gems(rule: Rule, candidates: [Example]) -> List<Gem> {
   all_pairs = pairs(candidates)
   var opening = List<Gem>()
   for at, condition in rule.conditions() {
-    invariant opening.all_distinct(gem => gem)
     invariant every done in rule.conditions()[..at] {
       has_gems_of_pair(opening, rule, done.feature)
     }

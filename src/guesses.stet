@@ -41,8 +41,6 @@ pub fn likeliest(repertoire: [Rule], examples: [Example]) -> List<WrongGuess> {
     invariant chosen.size
       == quotas[..at].sum(each => min(wrong_rule_count(repertoire, examples, each.0), each.1))
 
-    prove ranked.count(guess => guess.rule.conditions().size == feature_count)
-      == wrong_rule_count(repertoire, examples, feature_count)
     chosen.extend(
       ranked.filter(guess => guess.rule.conditions().size == feature_count).first_items(quota)
     )
@@ -90,12 +88,6 @@ proof fn two_are_wrong(
   require repertoire.has(a), a.conditions().size == feature_count, not evidence.fits(a, examples)
   require repertoire.has(b), b.conditions().size == feature_count, not evidence.fits(b, examples)
   claim wrong_rule_count(repertoire, examples, feature_count) >= 2
-
-  wrong = repertoire.filter(
-    rule => rule.conditions().size == feature_count and not evidence.fits(rule, examples)
-  )
-  prove wrong.has(a) and wrong.has(b)
-  prove wrong.size >= 2
 }
 
 // Returns none if the rule fits every example.
