@@ -74,6 +74,8 @@ pub proof fn good_reasoning_is_never_punished(puzzle: Puzzle, belief: Rule) {
 }
 
 pub fn Puzzle.new(number: Number, level: Level) -> Puzzle {
+  claim result.number == number and result.level == level
+
   var rng = random.stream(number, level.feature_count)
   candidates = hidden_rules(level)
   loop {
