@@ -16,8 +16,9 @@
 3. There are five different test gems, and none is a copy of an example.
 4. The key tells the truth: its answers are the hidden rule's, and each wrong guess is refuted by an
    example that's on the sheet and that the guess really gets wrong.
-5. A gem's picture shows just the features that it was sorted by.
-6. The same number and level always give the same puzzle, so a key matches its sheet.
+5. A gem's picture shows just the features that it was sorted by, clearly enough to see in print.
+6. The same number and level always give the same puzzle, in later builds too, so a key matches a
+   sheet that was printed earlier.
 
 ## Other rules that a user would notice
 - A hidden rule uses only plain conditions, and puts at least 12 of the 96 gems on each side. Odd
@@ -25,6 +26,7 @@
 - Each tray has at least five examples, and every value of every feature appears in some example.
 - Pairs aren't marked on the sheet. The key names up to three for each feature of the rule.
 - Two or three of the test gems are accepted, in no set order.
+- `rivals` lists short rules first, and among those of one length, the ones that miss least.
 - All the gems of a puzzle have one color, which depends only on its number.
 - A page that would overflow A4 shrinks as a whole, so that gems of one size still look alike.
 - `--out` replaces a file that's already there.

@@ -20,15 +20,39 @@ different features by "and" and "or", such as "it is large and (it is round or i
 
 ## What's proved
 For every puzzle that's made (see the claims in src/puzzles.stet):
-- Every example is on the side that the hidden rule requires.
-- No other rule in the repertoire fits the examples, so all that fit agree on the test gems.
-- There are five different test gems, and none is a copy of an example.
-- Each wrong guess that's chosen for the key comes with an example that it sorts wrongly.
+- The hidden rule is in the repertoire, uses as many features as the level says, has no odd
+  condition such as "has 0 or 3 flecks", and puts at least 12 of the 96 gems on each side.
+- Every example is on the side that the hidden rule requires, and none is repeated.
+- Each side has at least five examples. Between them they show every value of every feature, and
+  for each feature of the rule, a pair on opposite sides that differs in that feature alone.
+- No other rule in the repertoire fits the examples, and the repertoire is complete. So a pupil
+  whose rule fits the examples gets all five test gems right, as long as that rule joins up to three
+  of the listed conditions, each on a different feature.
+- There are five different test gems, and none is a copy of an example. Two or three are accepted.
+- There are five wrong guesses for the key, all from the repertoire. Each comes with an example that
+  it sorts wrongly and a true count of those that it misses, and gets at least one test gem wrong.
+
+The proofs stop before a puzzle is drawn or put into words. They take the table in
+src/conditions.stet and `Rule.accepts` as what a rule means, and they don't say that the search for
+a puzzle ends.
+
+## What's checked as it runs
+- That the test gems catch every wrong guess is proved because it's checked on every attempt. If
+  they don't, or if the examples leave too few new gems, the program starts another attempt.
+- It stops, and makes no puzzle, if it finds no pair for a feature or no gem that tells two rules
+  apart. That this never happens is only tested.
 
 ## What's only tested
-- The proofs are about a puzzle before it's drawn. That the pages show it truly, that each rule
-  means what its words say, and that the repertoire is complete, are tested by test/solve.py. It
-  solves 75 sheets from their pictures alone, with its own list of rules, and checks their keys.
-- A puzzle is always found, and the same number and level give the same one.
-- Most examples are in a pair that differs in one way, with a pair for each feature of the rule.
-- The key has five wrong guesses, and each gets at least one test gem wrong.
+- The pages show the puzzle truly, each rule means what its words say, and no condition is missing
+  from the table. test/solve.py solves 75 sheets from their pictures alone, with its own list of
+  rules, and checks their keys.
+- A pupil can see each feature. test/measure.py measures 75 sheets and their keys at printed size:
+  large gems are at least 1.4 times as big as small ones, flecks are dark and apart, facets show,
+  nothing overlaps or leaves the paper, and color is no clue. It works from the SVG's geometry, and
+  only estimates the width of text.
+- A number gives the puzzle that it gave in earlier builds. src/reprints.tests pins the rule, the
+  examples and the test gems of 159 puzzles.
+- A puzzle is always found.
+- The order of the gems gives away neither the answers nor the pairs.
+- Most examples are in a pair that differs in one way.
+- The five wrong guesses are all different, and none keeps out a closer and plainer one of its length.
