@@ -55,4 +55,5 @@ a puzzle ends.
 - A puzzle is always found.
 - The order of the gems gives away neither the answers nor the pairs.
 - Most examples are in a pair that differs in one way.
-- The five wrong guesses are all different, and none keeps out a closer and plainer one of its length.
+- The five wrong guesses are all different, and none keeps out a closer and plainer one of its
+  length.

@@ -89,7 +89,8 @@ class Shape:
             else:
                 points.append(complex(x, y))
         self.points = [origin + scale * point for point in points]
-        self.sides = [(a, b) for a, b in itertools.pairwise(self.points + self.points[:1]) if a != b]
+        closed = self.points + self.points[:1]
+        self.sides = [(a, b) for a, b in itertools.pairwise(closed) if a != b]
         self.bounds = Bounds(self.points)
         self.area = sum((a.conjugate() * b).imag for a, b in self.sides) / 2
         self.line_width = scale * float(path.get("stroke-width"))
@@ -116,7 +117,7 @@ class Page:
         self.scale = min(210 / width, 297 / height)
         self.pictures = [Picture(group, self.scale) for group in self.root.findall(SVG + "g")]
         self.stone = [stop.get("stop-color") for stop in self.root.find(".//*[@id='stone']")]
-        self.boxes = {rect: self.bounds_of_box(rect) for rect in self.root.findall(SVG + "rect[@x]")}
+        self.boxes = {box: self.bounds_of_box(box) for box in self.root.findall(SVG + "rect[@x]")}
         self.texts = {text: self.bounds_of_text(text) for text in self.root.findall(SVG + "text")}
 
     def lengths(self, element, *names):
