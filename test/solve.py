@@ -6,6 +6,7 @@ A rule is held as the set of gems that it accepts. An argument sets how many num
 """
 import functools
 import itertools
+import operator
 import os
 import re
 import subprocess
@@ -26,17 +27,28 @@ def having(*values):
     return frozenset(gem for gem in GEMS if set(gem) & set(values))
 
 
-def all_rules():
+@functools.cache
+def rules_allowed_by(instructions):
+    """Returns the rules of up to three parts that the sheet's own words leave open to a pupil."""
+    assert "one, two or three" in instructions
     conditions = [
         [having(*some) for n in range(1, len(values)) for some in itertools.combinations(values, n)]
         for values in FEATURES.values()
     ]
+    if "Each part is about a different feature" in instructions:
+        orders = itertools.permutations(conditions, 3)
+    else:
+        orders = itertools.product(conditions, repeat=3)
+    joins = [operator.and_, operator.or_]
+    if "“Or” includes “both”" not in instructions:
+        joins.append(operator.xor)
+
     rules = set()
-    for first, *others in itertools.permutations(conditions, 3):
+    for first, *others in orders:
         grown = set(first)
         rules |= grown
         for feature in others:
-            grown = {rule for a in grown for b in feature for rule in (a & b, a | b)}
+            grown = {join(a, b) for a in grown for b in feature for join in joins}
             rules |= grown
     return rules
 
@@ -107,9 +119,11 @@ def read_page(source):
 
 
 class SolvedSheet:
-    def __init__(self, source, rules):
+    def __init__(self, source):
+        gems, prose = read_page(source)
+        self.allowed = rules_allowed_by(re.search(r"A jeweler .*? Tip:", prose)[0])
         self.examples, self.tests, accepted = {}, {}, set()
-        for gem, caption, nearby in read_page(source)[0]:
+        for gem, caption, nearby in gems:
             if not nearby:
                 assert caption in gem, "the guide mislabels a gem"
             elif caption.startswith("Gem"):
@@ -122,7 +136,9 @@ class SolvedSheet:
         shown = set(self.examples.values())
         assert len(shown) == len(self.examples), "an example is repeated"
         assert len(self.tests) == len(set(self.tests.values()) - shown) == 5
-        [self.rule] = [rule for rule in rules if rule & shown == accepted]
+        fitting = [rule for rule in self.allowed if rule & shown == accepted]
+        assert len(fitting) == 1, f"{len(fitting)} rules that the sheet allows fit its examples"
+        [self.rule] = fitting
 
     def missed(self, guess, gems):
         return [name for name, gem in gems.items() if (gem in guess) != (gem in self.rule)]
@@ -131,10 +147,11 @@ class SolvedSheet:
         return "Accepted" if gem in self.rule else "Rejected"
 
 
-def check_key(source, sheet, rules):
+def check_key(source, sheet):
     gems, prose = read_page(source)
     assert read_rule(re.search(r"A gem is accepted if (.*?)\.", prose)[1]) == sheet.rule
-    assert f"The {len(sheet.examples)} examples knock out all {len(rules) - 1:,} competing" in prose
+    rival_count = len(sheet.allowed) - 1
+    assert f"The {len(sheet.examples)} examples knock out all {rival_count:,} competing" in prose
     assert [caption for _, caption, _ in gems[:5]] == list(sheet.tests)
     for gem, caption, nearby in gems[:5]:
         assert sheet.tests[caption] == gem and nearby == [caption, sheet.side(gem)]
@@ -164,7 +181,7 @@ def check_key(source, sheet, rules):
         )
 
 
-def check_rivals(listing, sheet, rules):
+def check_rivals(listing, sheet):
     listed, ranks = set(), []
     for line in listing.splitlines():
         words, labels = line.split(": ")
@@ -172,7 +189,7 @@ def check_rivals(listing, sheet, rules):
         assert labels.split() == sheet.missed(rival, sheet.examples), line
         listed.add(rival)
         ranks.append((words.count("it "), len(labels.split())))
-    assert listed == rules - {sheet.rule}
+    assert listed == sheet.allowed - {sheet.rule}
     assert ranks == sorted(ranks), "short rules and near misses don't come first"
 
 
@@ -182,14 +199,13 @@ def run(command, number, level):
 
 
 def main():
-    rules = all_rules()
     count = int(sys.argv[1]) if sys.argv[1:] else 25
     for number, level in itertools.product(range(count), ["easy", "medium", "hard"]):
         print("puzzle", number, level, flush=True)
-        sheet = SolvedSheet(run("sheet", number, level), rules)
-        check_key(run("key", number, level), sheet, rules)
+        sheet = SolvedSheet(run("sheet", number, level))
+        check_key(run("key", number, level), sheet)
         if number == 0:
-            check_rivals(run("rivals", number, level), sheet, rules)
+            check_rivals(run("rivals", number, level), sheet)
 
 
 if __name__ == "__main__":
