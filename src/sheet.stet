@@ -6,23 +6,19 @@ import ./puzzles { Puzzle }
 const tray_width = 374
 const writing_height = 34
 
+// The examples knock out only the rules in the repertoire, so these lines have to allow no others.
+const instructions: List<Text> = [
+  "A jeweler sorted these gems by a secret rule. It has one, two or three parts, joined by “and” or “or”.",
+  "Each part is about a different feature below, and may allow several of its kinds. “Or” includes “both”.",
+  "Tip: find two gems, one in each tray, that differ in just one way. That feature must matter.",
+]
+
 pub fn svg(puzzle: Puzzle) -> Text {
   var page = Page("Guess the Sorting Rule", puzzle)
-  page.write(
-    :body,
-    left,
-    92,
-    "A jeweler sorted these gems by a secret rule. It uses one, two or three of the features below, joined by “and” or “or”.",
-  )
-  page.write(
-    :body,
-    left,
-    111,
-    "Tip: find two gems, one in each tray, that differ in just one way. That feature must matter.",
-  )
-  draw_feature_guide(edit page, 142)
+  for at, words in instructions { page.write(:body, left, 92 + at * 19, words) }
+  draw_feature_guide(edit page, 161)
 
-  trays_end = draw_trays(edit page, puzzle, 264)
+  trays_end = draw_trays(edit page, puzzle, 283)
   tests_end = draw_tests(edit page, puzzle.tests, trays_end + 32)
   notebook_end = draw_notebook(edit page, tests_end + 32)
   page.svg(notebook_end)
