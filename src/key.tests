@@ -21,3 +21,13 @@ test "the key names pairs for just the rule's features, and refutes each guess" 
   expect page.count("class='gem'") == 10
   expect page.count("But it would reject A") + page.count("But it would accept R") == 5
 }
+
+test "a guess that allows two outlines isn't worded like one that its example doesn't refute" {
+  puzzle = Puzzle(4268, :hard)
+  guess = puzzle.wrong_guesses.first_where(guess => guess.rule == :both(:round_or_square, :large))
+    else panic("the key has another guess")
+
+  // "It is round or a square and it is large" can be read as this.
+  expect not guess.counterexample.refutes(:or_both(:round, :square, :large))
+  expect guess.rule.wording() == "it has a round or square outline and it is large"
+}
