@@ -19,6 +19,20 @@ test "brackets show how a mixed rule is grouped" {
     == "it is small or (it is round and it has star facets)"
 }
 
+// A reader may take a word that follows a whole condition as the start of the rule's next part.
+fn joins_by(words: Str, word: Str) -> Bool {
+  Condition.all.any(condition => words.contains("it {condition.wording} {word} "))
+}
+
+test "no wording mixes “and” with “or” unless a bracket says which comes first" {
+  for rule in repertoire() {
+    wording = rule.wording()
+    for words in wording.split('(') {
+      expect not (joins_by(words, "and") and joins_by(words, "or"))
+    }
+  }
+}
+
 test "the repertoire is complete, and no two of its rules sort every gem alike" {
   // The features have 14, 2, 6 and 14 conditions, which make 432 pairs and 1,904 triples.
   expected = 36 + 432 * 2 + 1904 * 8
