@@ -14,9 +14,9 @@ pub table Condition  | feature: Feature | values: Str | oddness: Int | wording: 
   not_triangle       | :outline         | "xxx."      | 1            | "is not a triangle"
   curved             | :outline         | "xx.."      | 1            | "has a curved outline"
   straight           | :outline         | "..xx"      | 1            | "has only straight sides"
-  round_or_square    | :outline         | "x.x."      | 3            | "is round or a square"
-  round_or_triangle  | :outline         | "x..x"      | 3            | "is round or a triangle"
-  teardrop_or_square | :outline         | ".xx."      | 3            | "is a teardrop or a square"
+  round_or_square    | :outline         | "x.x."      | 3            | "has a round or square outline"
+  round_or_triangle  | :outline         | "x..x"      | 3            | "has a round or triangle outline"
+  teardrop_or_square | :outline         | ".xx."      | 3            | "has a teardrop or square outline"
   pointed_top        | :outline         | ".x.x"      | 2            | "has a pointed top"
   small              | :size            | "x."        | 0            | "is small"
   large              | :size            | ".x"        | 0            | "is large"
