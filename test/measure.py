@@ -70,6 +70,10 @@ class Bounds:
         across = self.left < other.right and other.left < self.right
         return across and self.top < other.bottom and other.top < self.bottom
 
+    def distance(self, other):
+        across = max(other.left - self.right, self.left - other.right, 0)
+        return math.hypot(across, max(other.top - self.bottom, self.top - other.bottom, 0))
+
 
 # A4, less the margin that a printer can't reach.
 PRINTABLE = Bounds([5 + 5j, 205 + 292j])
@@ -231,7 +235,15 @@ def check_pairing(sheet, key, name):
     assert sheet.tints_behind(r"^R\d+$") == {rejected}, "the key's colors aren't the sheet's"
 
 
+def check_small_gem_above_large_one():
+    sheet = Page(run("sheet", 0, "easy"))
+    [label] = [words for text, words in sheet.texts.items() if text.text == "R3"]
+    nearest = min(sheet.pictures, key=lambda picture: label.distance(picture.bounds))
+    assert nearest.gem == ("teardrop", "small", "none", "0"), f"R3 is nearest to {nearest.gem}"
+
+
 def main():
+    check_small_gem_above_large_one()
     count = int(sys.argv[1]) if sys.argv[1:] else 25
     seen, page_scales = set(), set()
     for number in range(count):
