@@ -14,6 +14,7 @@ import xml.etree.ElementTree as ET
 from solve import GEMS, SVG, read_gem, run
 
 MIN_SIZE_RATIO = 1.4  # Any large gem against any small one, whatever their outlines.
+MIN_CAPTION_RATIO = 2  # How much farther a caption is from any other gem than from its own.
 MIN_GEM_WIDTH = 6
 MIN_FLECK_WIDTH = 1
 MIN_LINE_WIDTH = 0.1
@@ -225,6 +226,18 @@ def check_layout(page):
             assert is_boxed, f"{above.attrib} runs into {below.attrib}"
 
 
+def check_captions(page):
+    """solve.py finds a caption by its place in the file, but a reader goes by what's nearest."""
+    following = dict(itertools.pairwise(page.root))
+    for picture in page.pictures:
+        caption = following[picture.group]
+        words, [x] = page.texts[caption], page.lengths(caption, "x")
+        middle = Bounds([complex(x, words.top), complex(x, words.bottom)])
+        gaps = {other: middle.distance(other.bounds) for other in page.pictures}
+        own = gaps.pop(picture)
+        assert min(gaps.values()) >= MIN_CAPTION_RATIO * own, f"{caption.text} may name another gem"
+
+
 def check_pairing(sheet, key, name):
     for page in sheet, key:
         assert name in [text.text for text in page.texts], "a page doesn't name its puzzle"
@@ -235,15 +248,7 @@ def check_pairing(sheet, key, name):
     assert sheet.tints_behind(r"^R\d+$") == {rejected}, "the key's colors aren't the sheet's"
 
 
-def check_small_gem_above_large_one():
-    sheet = Page(run("sheet", 0, "easy"))
-    [label] = [words for text, words in sheet.texts.items() if text.text == "R3"]
-    nearest = min(sheet.pictures, key=lambda picture: label.distance(picture.bounds))
-    assert nearest.gem == ("teardrop", "small", "none", "0"), f"R3 is nearest to {nearest.gem}"
-
-
 def main():
-    check_small_gem_above_large_one()
     count = int(sys.argv[1]) if sys.argv[1:] else 25
     seen, page_scales = set(), set()
     for number in range(count):
@@ -255,6 +260,7 @@ def main():
             for page in sheet, key:
                 check_gems(page)
                 check_layout(page)
+                check_captions(page)
                 colors |= {(picture.group.get("stroke"), *page.stone) for picture in page.pictures}
                 seen |= {picture.gem for picture in page.pictures}
                 page_scales.add(page.scale)
