@@ -18,22 +18,28 @@ pub fn Stone.definitions(self) -> Html {
     """
 }
 
-// Draws the gem centered on (x, y). A large one is at most 88 units across.
+// Draws the gem standing on (x, y). A large one is at most 88 units across.
 pub fn draw(gem: Gem, stone: Stone, x: Int, y: Int) -> Html {
   scale = match gem.size {
     :small => 0.55
     :large => 1.0
   }
 
-  // Facets and flecks are centered on the body of a pointed gem, which is below its middle.
-  drop = if gem.outline is :teardrop | :triangle { 12 } else { 0 }
   parts: List<Html> = [
     "<path d='{outline_path(gem.outline)}' fill='url(#stone)' stroke-width='2.6'/>",
     Html.join(draw_facets(gem, stone)),
     Html.join(fleck_places(gem.flecks).map(((cx, cy)) => draw_fleck(cx, cy))),
   ]
 
-  "<g class='gem' transform='translate({x} {y}) scale({scale}) translate(0 {drop})' stroke='{stone.dark}' stroke-linejoin='round'>{parts}</g>\n"
+  "<g class='gem' transform='translate({x} {y}) scale({scale}) translate(0 {-foot(gem.outline)})' stroke='{stone.dark}' stroke-linejoin='round'>{parts}</g>\n"
+}
+
+// How far an outline reaches below (0, 0), where its facets and flecks are centered.
+table foot(outline: Outline) -> Int {
+  :round    => 39
+  :teardrop => 30
+  :square   => 35
+  :triangle => 26
 }
 
 // An outline runs clockwise through points, by an arc of this radius or, for 0, by a straight line.

@@ -64,9 +64,10 @@ pub fn Page.line(edit self, from_x: Int, to_x: Int, y: Int) {
   @parts.push("<line x1='{from_x}' y1='{y}' x2='{to_x}' y2='{y}' stroke='#a9a8a2'/>\n")
 }
 
-// Draws a gem centered on (x, y), with a caption below it.
+// Draws a gem in a space that's centered on (x, y). Whatever its size, it stands just above its
+// caption, so that the caption can't be taken for that of the gem below.
 pub fn Page.gem(edit self, gem: Gem, x: Int, y: Int, caption: Str) {
-  @parts.push(gem_art.draw(gem, @stone, x, y))
+  @parts.push(gem_art.draw(gem, @stone, x, y + 42))
   @write(:caption, x, y + 55, caption)
 }
 
