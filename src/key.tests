@@ -31,3 +31,10 @@ test "a guess that allows two outlines isn't worded like one that its example do
   expect not guess.counterexample.refutes(:or_both(:round, :square, :large))
   expect guess.rule.wording() == "it has a round or square outline and it is large"
 }
+
+// In DejaVu Sans Bold this line is 608 units wide, and its box has room for 590.
+test "the end of a long guess isn't hidden under the gem beside it" {
+  page = svg(Puzzle(3555, :medium))
+  expect page.contains("“Accepted if it has a curved outline and (it has star facets")
+  expect not page.contains("a curved outline and (it has star facets or it has at most 1<")
+}
