@@ -24,6 +24,27 @@ MIN_CONTRAST = 3  # WCAG's limit for graphics. It compares lightness, so it hold
 # The share of its bounding box that each outline fills.
 FULLNESS = {"square": 1, "round": math.pi / 4, "teardrop": 2 / 3, "triangle": 1 / 2}
 
+# The widths of letters in hundredths of the font's size, by weight, rounded up. They're those of
+# DejaVu Sans, a common fallback that's wider than Helvetica and Arial.
+LETTERS_BY_WIDTH = {
+    "400": {
+        28: "ijl", 30: "IJ", 32: " ,.’", 34: ":", 36: "f", 40: "()t", 42: "r", 52: "“”", 54: "sz",
+        56: "Lc", 58: "Fk", 60: "vxy", 62: "PTYaeo", 64: "0123456789ESbdghnpqu", 66: "K",
+        70: "ABCRVXZ", 74: "U", 76: "HN", 78: "DG", 80: "OQ", 82: "w", 88: "M", 98: "m", 100: "W",
+    },
+    "700": {
+        36: " ijl", 38: ",.IJ’", 40: ":", 44: "f", 46: "()", 48: "t", 50: "r", 60: "csz", 64: "L",
+        66: "vxy“”", 68: "aek", 70: "0123456789EFTo", 72: "bdghnpqu", 74: "CPSYZ", 78: "ABKRVX",
+        82: "U", 84: "DGHN", 86: "OQ", 94: "w", 100: "M", 106: "m", 112: "W",
+    },
+}
+LETTER_WIDTHS = {
+    (weight, letter): width / 100
+    for weight, groups in LETTERS_BY_WIDTH.items()
+    for width, letters in groups.items()
+    for letter in letters
+}
+
 
 def numbers(text):
     return [float(number) for number in re.findall(r"-?[\d.]+", text)]
@@ -124,6 +145,7 @@ class Page:
         self.stone = [stop.get("stop-color") for stop in self.root.find(".//*[@id='stone']")]
         self.boxes = {box: self.bounds_of_box(box) for box in self.root.findall(SVG + "rect[@x]")}
         self.texts = {text: self.bounds_of_text(text) for text in self.root.findall(SVG + "text")}
+        self.lines = {line: self.bounds_of_line(line) for line in self.root.findall(SVG + "line")}
 
     def lengths(self, element, *names):
         return [self.scale * float(element.get(name)) for name in names]
@@ -132,10 +154,13 @@ class Page:
         x, y, width, height = self.lengths(rect, "x", "y", "width", "height")
         return Bounds([complex(x, y), complex(x + width, y + height)])
 
+    def bounds_of_line(self, line):
+        x1, y1, x2, y2 = self.lengths(line, "x1", "y1", "x2", "y2")
+        return Bounds([complex(x1, y1 - self.scale / 2), complex(x2, y2 + self.scale / 2)])
+
     def bounds_of_text(self, text):
-        """The true width depends on the reader's font, so this is a low estimate."""
         x, y, size = self.lengths(text, "x", "y", "font-size")
-        width = 0.4 * size * len(text.text)
+        width = size * sum(LETTER_WIDTHS[text.get("font-weight"), letter] for letter in text.text)
         left = x - width * {"start": 0, "middle": 0.5, "end": 1}[text.get("text-anchor")]
         return Bounds([complex(left, y - 0.7 * size), complex(left + width, y)])
 
@@ -217,7 +242,7 @@ def check_gems(page):
 
 def check_layout(page):
     gems = {picture.group: picture.bounds for picture in page.pictures}
-    places = gems | page.boxes | page.texts
+    places = gems | page.boxes | page.texts | page.lines
     assert all(map(PRINTABLE.contains, places.values())), "something is off the paper"
     in_painting_order = [element for element in page.root if element in places]
     for below, above in itertools.combinations(in_painting_order, 2):
