@@ -9,6 +9,10 @@ import ./rules
 const line_height = 19
 const guess_height = 122
 
+// How many bold characters fit on a line, even in a fallback font as wide as DejaVu Sans.
+const rule_line_length = 90
+const guess_line_length = 72
+
 pub fn svg(puzzle: Puzzle) -> Text {
   var page = Page("Teacher’s Key", puzzle)
   rule_end = draw_rule(edit page, puzzle, 82)
@@ -27,7 +31,7 @@ pub fn svg(puzzle: Puzzle) -> Text {
 // This and the next function return the y at which their section ends.
 fn draw_rule(edit page: Page, puzzle: Puzzle, top: Int) -> Int {
   rival_count = rules.repertoire().size - 1
-  var lines = wrap(:strong, "A gem is accepted if {puzzle.rule.wording()}.", 100)
+  var lines = wrap(:strong, "A gem is accepted if {puzzle.rule.wording()}.", rule_line_length)
   lines += wrap(
     :body,
     "Any other gem is rejected. In a rule, “or” means one or more of its parts.",
@@ -62,7 +66,7 @@ fn draw_answers(edit page: Page, puzzle: Puzzle, top: Int) -> Int {
 }
 
 fn draw_guess(edit page: Page, puzzle: Puzzle, guess: WrongGuess, top: Int) {
-  lines = wrap(:strong, "“Accepted if {guess.rule.wording()}.”", 80)
+  lines = wrap(:strong, "“Accepted if {guess.rule.wording()}.”", guess_line_length)
     + refutation(puzzle, guess).flat_map(sentence => wrap(:body, sentence, 88))
   page.box(:neutral, left, top, 606, guess_height)
   write_lines(edit page, lines, top)

@@ -6,7 +6,7 @@ test "lines break between words" {
 
 test "the longest guess fits in its box" {
   for rule in rules.repertoire() {
-    expect wrap(:strong, "“Accepted if {rule.wording()}.”", 80).size <= 2
+    expect wrap(:strong, "“Accepted if {rule.wording()}.”", guess_line_length).size <= 2
   }
 }
 

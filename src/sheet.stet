@@ -97,6 +97,6 @@ fn draw_notebook(edit page: Page, top: Int) -> Int {
 
   last = top + (rows + 1) * writing_height
   page.write(:strong, left, last, "My rule: a gem is accepted if")
-  page.line(246, right, last)
+  page.line(280, right, last)
   last
 }
