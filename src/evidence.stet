@@ -115,6 +115,10 @@ pub fn pairs(examples: [Example]) -> List<Pair> {
       and pair.accepted.only_difference(pair.rejected) == pair.feature
   }
 
+  claim every feature: Feature {
+    if has_pair(examples, feature) { result.any(pair => pair.feature == feature) }
+  }
+
   examples.filter(example => example.is_accepted).flat_map(accepted => {
     examples.filter_map(rejected => {
       Pair {
