@@ -21,6 +21,9 @@ MIN_LINE_WIDTH = 0.1
 MIN_GAP = 0.3
 MIN_CONTRAST = 3  # WCAG's limit for graphics. It compares lightness, so it holds in gray too.
 
+# This number's hard puzzle has a rule that's too wide for one line of the key.
+WIDE_RULE_NUMBER = 224
+
 # The share of its bounding box that each outline fills.
 FULLNESS = {"square": 1, "round": math.pi / 4, "teardrop": 2 / 3, "triangle": 1 / 2}
 
@@ -276,7 +279,7 @@ def check_pairing(sheet, key, name):
 def main():
     count = int(sys.argv[1]) if sys.argv[1:] else 25
     seen, page_scales = set(), set()
-    for number in range(count):
+    for number in [*range(count), WIDE_RULE_NUMBER]:
         colors = set()
         for level in ["easy", "medium", "hard"]:
             print("puzzle", number, level, flush=True)
