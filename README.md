@@ -46,10 +46,13 @@ a puzzle ends.
 - The pages show the puzzle truly, each rule means what its words say, and no condition is missing
   from the table. test/solve.py solves 75 sheets from their pictures alone, with its own list of
   rules, and checks their keys.
-- A pupil can see each feature. test/measure.py measures 75 sheets and their keys at printed size:
+- The sheet's instructions allow just the rules in the repertoire, and no rule's wording can be
+  grouped in two ways. The tests look for certain phrases, and no pupil has tried them.
+- A pupil can see each feature. test/measure.py measures 78 sheets and their keys at printed size:
   large gems are at least 1.4 times as big as small ones, flecks are dark and apart, facets show,
-  nothing overlaps or leaves the paper, and color is no clue. It works from the SVG's geometry, and
-  only estimates the width of text.
+  each caption is nearest to its own gem, nothing overlaps or leaves the paper, and color is no
+  clue. It works from the SVG's geometry, and takes text to be as wide as in DejaVu Sans, which is
+  wider than the Helvetica or Arial that the pages ask for.
 - A number gives the puzzle that it gave in earlier builds. src/reprints.tests pins the rule, the
   examples and the test gems of 159 puzzles.
 - A puzzle is always found.
