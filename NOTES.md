@@ -1,21 +1,11 @@
 # Notes
 
 ## Open questions
-- **Which rules are "simple"?** SPEC.md doesn't say. Here it's the whole repertoire: up to three
-  conditions, each on a different feature, joined by "and" and "or". So the examples leave just one
-  rule standing. The price is that a one-feature puzzle has the most examples, since it has to rule
-  out every small exception, such as "large, unless it's round with two flecks". An easy sheet has
-  26 to 33, and a hard one 10 to 17. And a rule that uses a feature twice, such as "a triangle, or a
-  square with one fleck", can still fit the examples and miss a test gem, so the sheet tells pupils
-  that each part is about a different feature.
-- **Which wrong guesses are "likeliest"?** There's no data from pupils. A guess counts as likelier
-  the more examples it fits and the plainer its conditions are. The key takes the best two with one
-  feature, the best two with two, and the best one with three. Some are weak: on an easy key, a
-  one-feature guess may fit just half of the examples, or be as odd as "has 1 or 3 flecks". The test
-  gems are picked to catch these guesses, so a new ranking, like a wider repertoire, would change
-  the puzzles and break rule 6.
-- **Is A4 the only paper?** SPEC.md names none. On US Letter, Chromium prints a sheet or a key on
-  two pages unless it's scaled down. The alternative is a `--paper` option.
+- **How does `mark` describe a gem without flecks?** The ticket's one sample is "small round, no
+  facets, 1 fleck". Here it's "0 flecks", since the sheet's guide says 0, and the other facets are
+  "star facets" and "step facets". The alternative is "no flecks".
+- **Are "Sam" and "sam" different names?** The ticket ignores case only in ticks and rules, so here
+  they're two pupils. Names are compared and printed just as they were typed.
 
 ## Rules that must always hold
 1. Every example is on the side that the hidden rule requires.
@@ -29,8 +19,17 @@
 5. A gem's picture shows just the features that it was sorted by, clearly enough to see in print.
 6. The same number and level always give the same puzzle, in later builds too, so a key matches a
    sheet that was printed earlier.
+7. `mark` calls a rule right exactly when it sorts every gem as the hidden rule does, however it's
+   worded. Every gem named in a verdict is one that the rule really sorts wrongly.
+8. Any rule that a key or `rivals` prints can be typed back in, and means the same.
+9. Each refuted pupil is in exactly one `Show` line, whose example refutes their rule.
+10. A class file with a bad line gets no report, printed or saved, and every bad line is named.
 
 ## Other rules that a user would notice
+- A "simple" rule is any in the repertoire, so the examples leave just one standing. An easy sheet
+  has to rule out every small exception, and has 26 to 33 examples, where a hard one has 10 to 17.
+- A wrong guess is "likelier" the more examples it fits and the plainer its conditions are. The key
+  takes the best two with one feature, the best two with two, and the best one with three.
 - A hidden rule uses only plain conditions, and puts at least 12 of the 96 gems on each side. Odd
   ones, such as "has 0 or 3 flecks", appear only in competing rules.
 - Different numbers can hide the same rule. There are only 25 easy ones.
@@ -40,4 +39,9 @@
 - `rivals` lists short rules first, and among those of one length, the ones that miss least.
 - All the gems of a puzzle have one color, which depends only on its number.
 - A page that would overflow A4 shrinks as a whole, so that gems of one size still look alike.
-- `--out` replaces a file that's already there.
+- `--out` replaces a file that's already there. But `mark` refuses, with exit code 2, to save its
+  report over the FILE that it's marking.
+- In a class file, tabs and no-break spaces count as spaces, and those around a rule don't count
+  toward its 500 characters. A line is bad if it isn't UTF-8, or has a third semicolon.
+- A bad line's message covers its name, its ticks and its rule. A repeated name makes the later
+  line bad, and not the first.
