@@ -1,0 +1,123 @@
+// Rules as pupils write them. Unlike those in the repertoire, they can join any conditions.
+import unicode
+import ./conditions { Condition }
+import ./gems { Gem }
+
+pub type Formula =
+  | just(Condition)
+  | opposite(Formula)
+  | both(Formula, Formula)
+  | either(Formula, Formula)
+
+pub fn Formula.accepts(self, gem: Gem) -> Bool {
+  match self {
+    :just(condition) => condition.holds(gem)
+    :opposite(a) => not a.accepts(gem)
+    :both(a, b) => a.accepts(gem) and b.accepts(gem)
+    :either(a, b) => a.accepts(gem) or b.accepts(gem)
+  }
+}
+
+// Each correction tells the teacher one thing to change.
+pub data Mistyped { corrections: List<Text> }
+
+// This also limits how deep a formula can be.
+const max_characters = 500
+
+const short_names: List<(Text, Condition)> = [
+  ("round", :round),
+  ("teardrop", :teardrop),
+  ("square", :square),
+  ("triangle", :triangle),
+  ("small", :small),
+  ("large", :large),
+  ("star", :star),
+  ("step", :step),
+  ("facets", :faceted),
+  ("no facets", :no_facets),
+  ("flecks", :flecked),
+  ("no flecks", :no_flecks),
+  ("0 flecks", :no_flecks),
+  ("1 fleck", :one_fleck),
+  ("2 flecks", :two_flecks),
+  ("3 flecks", :three_flecks),
+]
+
+data Phrase { words: List<Text>, condition: Condition }
+
+// No phrase is the start of another, so at most one matches at any place.
+const phrases: List<Phrase> = short_names.map(((name, condition)) => Phrase(name, condition))
+  + Condition.all.map(condition => Phrase("it {condition.wording}", condition))
+
+const known_words: Set<Text> =
+  Set.of(phrases.flat_map(phrase => copy phrase.words) + split_words("and or not ( )"))
+
+fn Phrase.new(text: Str, condition: Condition) -> Phrase {
+  Phrase { words: split_words(text), condition }
+}
+
+pub fn parse(text: Str) -> Formula {
+  typed = split_words(text)
+  unknown = Set.of(typed.filter(word => not known_words.has(word.lower_ascii())))
+  var corrections = unknown.map(word => "replace the unknown word \"{word}\"")
+  if text.char_count() > max_characters {
+    corrections.push("shorten the rule to {max_characters} characters")
+  }
+
+  if not corrections.is_empty() { fail Mistyped { corrections } }
+
+  var parser = Parser { words: typed.map(word => word.lower_ascii()) }
+  formula = parser.read_chain()
+  if parser.eat(")") { fail mistyped("match each \")\" with an opening bracket") }
+  formula
+}
+
+// Brackets and commas count as words, so they need no spaces around them.
+fn split_words(text: Str) -> List<Text> {
+  spaced = text.replace("(", " ( ").replace(")", " ) ").replace(",", " , ")
+  unicode.words(spaced).map(word => copy word)
+}
+
+fn mistyped(correction: Str) -> Mistyped { Mistyped { corrections: [correction] } }
+
+type Parser { words: List<Text>, at: Size = 0 }
+
+fn Parser.eat(edit self, word: Str) -> Bool {
+  if @words.get(@at) != word { return false }
+  @at += 1
+  true
+}
+
+// Reads parts that are all joined by "and" or all by "or", up to a closing bracket or the end.
+fn Parser.read_chain(edit self) -> Formula {
+  var formula = @read_part()
+  if @words.get(@at) == "and" {
+    while @eat("and") { formula = :both(formula, @read_part()) }
+  } else {
+    while @eat("or") { formula = :either(formula, @read_part()) }
+  }
+
+  match @words.get(@at) {
+    none | some(")") => formula
+    some("and" | "or") => fail mistyped("add brackets to mix \"and\" with \"or\"")
+    some(word) => fail mistyped("remove \"{word}\", or put \"and\" or \"or\" before it")
+  }
+}
+
+fn Parser.read_part(edit self) -> Formula {
+  if @eat("not") { return :opposite(@read_part()) }
+  if not @eat("(") { return :just(@read_condition()) }
+
+  inside = @read_chain()
+  if not @eat(")") { fail mistyped("match each \"(\" with a closing bracket") }
+  inside
+}
+
+fn Parser.read_condition(edit self) -> Condition {
+  rest = @words[@at..]
+  if rest.is_empty() { fail mistyped("add a condition at the end of the rule") }
+  phrase = phrases.first_where(phrase => rest.first_items(phrase.words.size) == phrase.words)
+    else fail mistyped("write a whole condition at the start of \"{rest.join(" ")}\"")
+  @at += phrase.words.size
+  phrase.condition
+}

@@ -1,0 +1,94 @@
+import ./rules
+
+fn expect_meaning(text: Str, meaning: fn(Gem) -> Bool) {
+  formula = parse(text)
+  expect gems.all_gems().all(gem => formula.accepts(gem) == meaning(gem))
+}
+
+fn corrections_for(text: Str) -> Text {
+  _ = parse(text) catch e { return e.corrections.join("; ") }
+  ""
+}
+
+test "every rule that a key or `rivals` can print reads back with the same meaning" {
+  set_time_limit(120s)
+  for rule in rules.repertoire() { expect_meaning(rule.wording(), gem => rule.accepts(gem)) }
+}
+
+test "the short names mean what they say, and their counts are exact" {
+  for outline in gems.Outline.all { expect_meaning(outline.name, gem => gem.outline == outline) }
+  for size in gems.GemSize.all { expect_meaning(size.name, gem => gem.size == size) }
+  expect_meaning("star", gem => gem.facets is :star)
+  expect_meaning("step", gem => gem.facets is :step)
+  expect_meaning("facets", gem => gem.facets is not :smooth)
+  expect_meaning("no facets", gem => gem.facets is :smooth)
+  expect_meaning("flecks", gem => gem.flecks > 0)
+  expect_meaning("no flecks", gem => gem.flecks == 0)
+  for count, name in ["0 flecks", "1 fleck", "2 flecks", "3 flecks"] {
+    expect_meaning(name, gem => gem.flecks == count)
+  }
+}
+
+test "no phrase is the start of another" {
+  for phrase in phrases {
+    expect phrases.count(other => other.words.first_items(phrase.words.size) == phrase.words) == 1
+  }
+}
+
+test "“not” covers just the next condition, bracket or “not”" {
+  expect parse("not small and star") == :both(:opposite(:just(:small)), :just(:star))
+  expect parse("not (small or star)") == :opposite(:either(:just(:small), :just(:star)))
+  expect parse("not not it is not round") == :opposite(:opposite(:just(:not_round)))
+}
+
+test "an “or” inside a condition doesn't join two parts" {
+  expect parse("not it has 1 or 3 flecks and small")
+    == :both(:opposite(:just(:odd_flecks)), :just(:small))
+  expect parse("it is round or square") == :either(:just(:round), :just(:square))
+}
+
+test "case and spacing don't matter" {
+  expect parse("NOT(It\thas 0 ,2  OR\u{a0}3 flecks)and( Star )")
+    == :both(:opposite(:just(:not_one_fleck)), :just(:star))
+}
+
+test corrections_for {
+  "small or step and large"   => `add brackets to mix "and" with "or"`
+  "(small and step or large)" => `add brackets to mix "and" with "or"`
+  "(small or step"            => `match each "(" with a closing bracket`
+  "small) or (step"           => `match each ")" with an opening bracket`
+  "small and not"             => "add a condition at the end of the rule"
+  "star facets"               => `remove "facets", or put "and" or "or" before it`
+  "small or 1 flecks"         => `write a whole condition at the start of "1 flecks"`
+  "1 or 3 flecks"             => `write a whole condition at the start of "1 or 3 flecks"`
+  "()"                        => `write a whole condition at the start of ")"`
+  "notsmall"                  => `replace the unknown word "notsmall"`
+}
+
+test "every unknown word is quoted once, as it was typed, even after another mistake" {
+  expect corrections_for("small small or Shiny and (rosé or Shiny)")
+    == `replace the unknown word "Shiny"; replace the unknown word "rosé"`
+}
+
+test "a rule has up to 500 characters, however deep it is" {
+  deepest = "(".repeat(248) + "star" + ")".repeat(248)
+  expect parse(deepest) == :just(:star)
+  expect_meaning("not ".repeat(124) + "star", gem => gem.facets is :star)
+  expect parse("not" + "\u{a0}".repeat(493) + "star") == :opposite(:just(:star))
+  expect corrections_for(deepest.replace("star", "small")) == "shorten the rule to 500 characters"
+  expect corrections_for("(".repeat(500)) == "add a condition at the end of the rule"
+}
+
+fn written_out(formula: Formula) -> Text {
+  match formula {
+    :just(condition) => "it {condition.wording}"
+    :opposite(a) => "not {written_out(a)}"
+    :both(a, b) => "({written_out(a)} and {written_out(b)})"
+    :either(a, b) => "({written_out(a)} or {written_out(b)})"
+  }
+}
+
+test "any formula that's short enough reads back" (formula: Formula) {
+  text = written_out(formula)
+  if text.size <= 500 { expect parse(text) == formula }
+}
