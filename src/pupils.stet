@@ -1,0 +1,82 @@
+// Reads a class's answers, from a file with a line `NAME; TICKS; RULE` for each pupil.
+import unicode
+import ./formulas { Formula }
+
+pub type Tick = accepted | rejected | blank
+pub type Ticks = List<Tick> where it.size == 5
+
+pub data Pupil { name: Text, ticks: Ticks, rule: Formula? }
+
+pub data BadClass { messages: List<Text> }
+
+type BadLine { corrections: List<Text> }
+
+pub fn parse_class(file: [u8]) -> List<Pupil> {
+  var pupils = List<Pupil>(), names = Set<Text>(), messages = List<Text>()
+  lines = (file.strip_prefix("\u{feff}") else file).split('\n').list()
+  for at, line in lines {
+    pupil = parse_line(line, edit names) catch e {
+      messages.push("line {at + 1}: {e.corrections.join("; ")}")
+      continue
+    }
+
+    pupils.push(pupil else continue)
+  }
+
+  if not messages.is_empty() { fail BadClass { messages } }
+  if pupils.is_empty() {
+    fail BadClass { messages: ["there are no pupils: write NAME; TICKS; RULE for each"] }
+  }
+
+  pupils
+}
+
+// Returns none for a blank line. A bad line's name is added to `names` too, so that one run finds
+// every repeat.
+fn parse_line(line: [u8], edit names: Set<Text>) -> Pupil? {
+  text = line.utf8() else fail BadLine { corrections: ["save the file as UTF-8"] }
+  fields = text.split(';').map(field => copy unicode.trim(field))
+  if fields == [""] { return none }
+
+  var corrections = List<Text>()
+  name = fields[0]
+  if name.is_empty() {
+    corrections.push("give the pupil a name")
+  } else if not names.add(name) {
+    corrections.push("change the name \"{name}\", which an earlier pupil has")
+  }
+
+  if fields.size is not 2..=3 {
+    corrections.push("write \"NAME; TICKS; RULE\", with just those semicolons")
+    fail BadLine { corrections }
+  }
+
+  ticks = parse_ticks(fields[1])
+  if ticks is none {
+    corrections.push("write five ticks, each A, R or -, for \"{fields[1]}\"")
+  }
+
+  var rule: Formula? = none
+  if fields.get(2) is some(written) and not written.is_empty() {
+    rule = formulas.parse(written) catch e {
+      fail BadLine { corrections: corrections + e.corrections }
+    }
+  }
+
+  if corrections.is_empty() and ticks is some(five) { return Pupil { name, ticks: five, rule } }
+  fail BadLine { corrections }
+}
+
+fn parse_ticks(text: Str) -> Ticks? {
+  var ticks = List<Tick>()
+  for letter in text.bytes {
+    ticks.push(match letter {
+      'A' | 'a' => :accepted
+      'R' | 'r' => :rejected
+      '-' => :blank
+      else => return none
+    })
+  }
+
+  Ticks.of(ticks)
+}
