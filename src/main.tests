@@ -35,6 +35,7 @@ test "a wrong command line is refused" with scenarios {
       "sheet x",
       "sheet 9223372036854775808",
       "sheet 1 -l 4",
+      "mark 7",
     ] {
       outcome = run_command(arguments)
       expect outcome.exit_code == 2 and outcome.stdout == "" and outcome.stderr != ""
@@ -48,5 +49,58 @@ test "a file that can't be saved is reported" with scenarios {
       exit_code: 1,
       stderr: "gemsort: \"missing/a.svg\": no such file or folder\n",
     }
+  })
+}
+
+test "a class is marked from standard input, however it's spaced" with scenarios {
+  with_tool(() => {
+    class = "\u{feff} Desk 1 ;raaar;2 FLECKS and NOT(small  and step)\r\n\r\n"
+      + "Desk 2; AA-RR; It has exactly 2 flecks and (it is large or it has no step facets)\r\n"
+      + "Desk 3; -----;"
+    stdout = """
+      Puzzle 12, hard
+      Desk 1: 5/5; right rule
+      Desk 2: 2/5; right rule; against own rule: Gem 1, Gem 4
+      Desk 3: 0/5; no rule
+      Right by gem: 1 2 1 1 2
+
+      """
+    expect run_command("mark 12 - --level hard", input: class) == CommandResult { stdout }
+  })
+}
+
+test "a report is saved, but never over the class file" with scenarios {
+  with_tool(() => {
+    write_file("class.txt", "Sam; RARAA")
+    expect run_command("mark 7 class.txt -o marks.txt") == CommandResult {}
+    expect read_file("marks.txt")
+      == "Puzzle 7, medium\nSam: 4/5; no rule\nRight by gem: 1 1 1 1 0\n"
+    expect run_command("mark 7 class.txt -o ./class.txt").exit_code == 2
+    expect read_file("class.txt") == "Sam; RARAA"
+  })
+}
+
+test "a class with a bad line or no pupils gets no report" with scenarios {
+  (class, complaint) = each(
+    ("Desk 1; RARAR; small or step and large\n", "brackets"),
+    ("Desk 1; RARAR; small or step\nDesk 2; RARAR; small or shiny\n", "shiny"),
+    ("Desk 1; RARAR; small\nDesk 2; RARA; small\n\nDesk 1; RARAR; step\n", "line 4"),
+    ("\n", "no pupils"),
+  )
+  with_tool(() => {
+    write_file("marks.txt", "last week's")
+    for arguments in ["mark 7 -", "mark 7 - --out marks.txt"] {
+      outcome = run_command(arguments, input: class)
+      expect outcome.exit_code == 1 and outcome.stdout == "" and outcome.stderr.contains(complaint)
+    }
+
+    expect read_file("marks.txt") == "last week's"
+  })
+}
+
+test "a class file that can't be read is reported" with scenarios {
+  with_tool(() => {
+    expect run_command("mark 7 class.txt")
+      == CommandResult { exit_code: 1, stderr: "gemsort: \"class.txt\": no such file or folder\n" }
   })
 }

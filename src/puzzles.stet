@@ -96,6 +96,11 @@ pub fn Puzzle.side(self, is_accepted: Bool) -> List<Gem> {
   @examples.filter(example => example.is_accepted == is_accepted).map(example => example.gem)
 }
 
+// The examples in the order of their labels: A1, A2 and so on, and then from R1.
+pub fn Puzzle.in_sheet_order(self) -> List<Example> {
+  @examples.sorted_by(example => not example.is_accepted)
+}
+
 // Names an example by its side and its place there, as in A1 or R3.
 pub fn Puzzle.label(self, gem: Gem) -> Text {
   is_accepted = @rule.accepts(gem)

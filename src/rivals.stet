@@ -5,7 +5,7 @@ import ./rules
 // Each line has a rule and the examples that knock it out. Short rules come first, and among those
 // of one length, the ones that miss the fewest examples.
 pub fn listing(puzzle: Puzzle) -> Text {
-  in_sheet_order = puzzle.examples.sorted_by(example => not example.is_accepted)
+  in_sheet_order = puzzle.in_sheet_order()
   entries = rules.repertoire().filter(rule => rule != puzzle.rule).map(rule => {
     (rule, in_sheet_order.filter(example => example.refutes(rule)))
   })

@@ -11,3 +11,12 @@ for command in sheet key rivals; do
     cmp printed saved
   done
 done
+
+# package.stet allows reading just the second operand, wherever the options stand.
+echo 'Sam; RARAR; small' > class.txt
+"$PROGRAM" mark 7 - --level easy < class.txt > printed
+for arguments in "7 class.txt -l easy" "--level easy 7 ./class.txt" "7 -l easy class.txt"; do
+  rm saved
+  "$PROGRAM" mark -o saved $arguments
+  cmp printed saved
+done

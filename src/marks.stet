@@ -1,0 +1,42 @@
+// Marks one pupil's ticks and written rule.
+import ./gems { Gem }
+import ./pupils { Pupil, Tick }
+import ./puzzles { Puzzle }
+
+// In this module, a test gem is given by its place in the puzzle's `tests`.
+pub type Verdict = no_rule | right | refuted(List<Gem>) | misses_test(Size) | misses_other(Gem)
+
+pub data Mark {
+  name: Text,
+  right_ticks: List<Size>,
+  against_own_rule: List<Size>,
+  mistakes: List<Gem>,  // Every gem that the written rule sorts wrongly, in the guide's order.
+  verdict: Verdict,
+}
+
+const test_places: List<Size> = [0, 1, 2, 3, 4]
+
+pub fn Mark.new(pupil: Pupil, puzzle: Puzzle) -> Mark {
+  Pupil { name, ticks, rule } = pupil
+  right_ticks = places_ticked_as(ticks, puzzle, gem => puzzle.rule.accepts(gem))
+  written = rule
+    else return Mark { name, right_ticks, against_own_rule: [], mistakes: [], verdict: :no_rule }
+
+  against_own_rule = places_ticked_as(ticks, puzzle, gem => not written.accepts(gem))
+  mistakes = gems.all_gems().filter(gem => written.accepts(gem) != puzzle.rule.accepts(gem))
+  Mark { name, right_ticks, against_own_rule, mistakes, verdict: judge(mistakes, puzzle) }
+}
+
+fn places_ticked_as(ticks: [Tick], puzzle: Puzzle, accepts: fn(Gem) -> Bool) -> List<Size> {
+  test_places.filter(
+    at => ticks[at] == if accepts(puzzle.tests[at]) { :accepted } else { :rejected }
+  )
+}
+
+fn judge(mistakes: [Gem], puzzle: Puzzle) -> Verdict {
+  first = mistakes.first() else return :right
+  against = puzzle.in_sheet_order().map(example => example.gem).filter(gem => mistakes.has(gem))
+  if not against.is_empty() { return :refuted(against) }
+  if puzzle.tests.find_where(gem => mistakes.has(gem)) is some(at) { return :misses_test(at) }
+  :misses_other(first)
+}

@@ -1,0 +1,45 @@
+// Puts a class's marks into words, for the teacher.
+import ./gems { Gem }
+import ./marks { Mark, Verdict }
+import ./pupils { Pupil }
+import ./puzzles { Puzzle }
+
+pub fn text(class: [Pupil], puzzle: Puzzle) -> Text {
+  marked = class.map(pupil => Mark(pupil, puzzle))
+  var report = "{puzzle.name()}\n"
+  for mark in marked { report.add("{pupil_line(mark, puzzle)}\n") }
+
+  report.add("Right by gem:")
+  for at in 0..puzzle.tests.size {
+    report.add(" {marked.count(mark => mark.right_ticks.has(at))}")
+  }
+
+  report.add("\n")
+  report
+}
+
+fn pupil_line(mark: Mark, puzzle: Puzzle) -> Text {
+  line = "{mark.name}: {mark.right_ticks.size}/5; {verdict_wording(mark.verdict, puzzle)}"
+  if mark.against_own_rule.is_empty() { return line }
+  "{line}; against own rule: {mark.against_own_rule.map(at => "Gem {at + 1}").join(", ")}"
+}
+
+fn verdict_wording(verdict: Verdict, puzzle: Puzzle) -> Text {
+  match verdict {
+    :no_rule => "no rule"
+    :right => "right rule"
+    :refuted(examples) => "refuted by {examples.map(gem => puzzle.label(gem)).join(" ")}"
+    :misses_test(at) => near_miss(puzzle.tests[at], "Gem {at + 1}", puzzle)
+    :misses_other(gem) => near_miss(gem, describe(gem), puzzle)
+  }
+}
+
+fn near_miss(gem: Gem, name: Str, puzzle: Puzzle) -> Text {
+  verb = if puzzle.rule.accepts(gem) { "rejects" } else { "accepts" }
+  "fits the examples, but wrongly {verb} {name}"
+}
+
+fn describe(gem: Gem) -> Text {
+  facets = if gem.facets is :smooth { "no" } else { gem.facets.name }
+  "{gem.size} {gem.outline}, {facets} facets, {gem.flecks.with_noun("fleck", "flecks")}"
+}
