@@ -1,5 +1,6 @@
 // Puts a class's marks into words, for the teacher.
 import ./gems { Gem }
+import ./lesson
 import ./marks { Mark, Verdict }
 import ./pupils { Pupil }
 import ./puzzles { Puzzle }
@@ -9,14 +10,17 @@ pub fn text(class: [Pupil], puzzle: Puzzle) -> Text {
   var report = "{puzzle.name()}\n"
   for mark in marked { report.add("{pupil_line(mark, puzzle)}\n") }
 
-  report.add("Right by gem:")
-  for at in 0..puzzle.tests.size {
-    report.add(" {marked.count(mark => mark.right_ticks.has(at))}")
+  counts = List.filled_by(5, at => "{marked.count(mark => mark.right_ticks.has(at))}")
+  report.add("Right by gem: {counts.join(" ")}\n")
+  for group in lesson.same_wrong_rules(marked) { report.add("Same wrong rule: {names(group)}\n") }
+  for showing in lesson.showings(marked, puzzle) {
+    report.add("Show {puzzle.label(showing.example.gem)} to {names(showing.audience)}\n")
   }
 
-  report.add("\n")
   report
 }
+
+fn names(group: [Mark]) -> Text { group.map(mark => copy mark.name).join(", ") }
 
 fn pupil_line(mark: Mark, puzzle: Puzzle) -> Text {
   line = "{mark.name}: {mark.right_ticks.size}/5; {verdict_wording(mark.verdict, puzzle)}"
