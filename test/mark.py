@@ -1,0 +1,135 @@
+#!/usr/bin/env python3
+"""Marks made-up classes by the sheet that they were given, and compares the program's reports.
+
+Like solve.py, this shares nothing with the program. A rule is its words and the gems it accepts.
+"""
+import itertools
+import os
+import random
+import re
+import subprocess
+import sys
+import time
+
+sys.dont_write_bytecode = True
+from solve import FEATURES, GEMS, SolvedSheet, having, read_page, read_rule, run
+
+IN_GUIDE_ORDER = list(itertools.product(*FEATURES.values()))
+NAMES = {"none": "no facets", "0": "0 flecks", "1": "1 fleck", "2": "2 flecks", "3": "3 flecks"}
+SHORT = [(NAMES.get(value, value), having(value)) for value in sum(FEATURES.values(), [])] + [
+    ("facets", having("star", "step")),
+    ("flecks", having("1", "2", "3")),
+    ("no flecks", having("0")),
+]
+
+
+def verdict(rule, sheet):
+    if rule is None:
+        return "no rule"
+    if rule == sheet.rule:
+        return "right rule"
+    if labels := sheet.missed(rule, sheet.examples):
+        return "refuted by " + " ".join(labels)
+    gems = dict(sheet.tests)
+    for gem in IN_GUIDE_ORDER:
+        outline, size, facets, flecks = gem
+        gems[f"{size} {outline}, {facets.replace('none', 'no')} facets, {NAMES[flecks]}"] = gem
+    name = sheet.missed(rule, gems)[0]
+    return f"fits the examples, but wrongly {'accepts' if gems[name] in rule else 'rejects'} {name}"
+
+
+def expected_lines(pupils, sheet):
+    right_by_gem, groups, refuted = dict.fromkeys(sheet.tests, 0), {}, {}
+    for name, ticks, (_, rule) in pupils:
+        score, against = 0, []
+        for tick, (label, gem) in zip(ticks, sheet.tests.items()):
+            if tick == sheet.side(gem)[0]:
+                score += 1
+                right_by_gem[label] += 1
+            if rule is not None and tick != "-" and (tick == "A") != (gem in rule):
+                against.append(label)
+        note = "; against own rule: " + ", ".join(against) if against else ""
+        yield f"{name}: {score}/5; {verdict(rule, sheet)}{note}"
+        if rule not in (None, sheet.rule):
+            groups.setdefault(rule, []).append(name)
+            refuted[name] = sheet.missed(rule, sheet.examples)
+
+    yield "Right by gem: " + " ".join(map(str, right_by_gem.values()))
+    for names in sorted(groups.values(), key=lambda names: -len(names)):
+        if len(names) >= 2:
+            yield "Same wrong rule: " + ", ".join(names)
+    while any(refuted.values()):
+        label = max(sheet.examples, key=lambda each: sum(each in by for by in refuted.values()))
+        yield f"Show {label} to " + ", ".join(name for name, by in refuted.items() if label in by)
+        refuted = {name: by for name, by in refuted.items() if label not in by}
+
+
+def random_rule(conditions, depth):
+    form = random.choice(["condition", "not", "and", "or"]) if depth else "condition"
+    if form == "condition":
+        return random.choice(conditions)
+    if form == "not":
+        words, gems = random_rule(conditions, depth - 1)
+        return f"not {words}", GEMS - gems
+    parts, sets = zip(*(random_rule(conditions, depth - 1) for _ in range(random.randint(2, 3))))
+    join = frozenset.intersection if form == "and" else frozenset.union
+    return "(" + f" {form} ".join(parts) + ")", join(*sets)
+
+
+def near_miss(rule, gems):
+    """Makes an exception of each of the gems."""
+    words, accepted = rule
+    for gem in gems:
+        exception = " and ".join(NAMES.get(value, value) for value in gem)
+        words = f"({words}){'and not' if gem in accepted else 'or'}({exception})"
+    return words, accepted ^ set(gems)
+
+
+def check_class(number, level, size, make_rule):
+    """Returns how many seconds the program took."""
+    sheet = SolvedSheet(run("sheet", number, level))
+    _, prose = read_page(run("key", number, level))
+    hidden = re.search(r"A gem is accepted if (.*?)\.", prose)[1], sheet.rule
+    rules = (rule for rule in iter(lambda: make_rule(hidden), None) if len(rule[0]) <= 500)
+    pupils = [
+        (f"Desk {desk}", "".join(random.choices("AR-", k=5)), rule)
+        for desk, rule in zip(random.sample(range(size), size), rules)
+    ]
+    file = "".join(f"{name}; {ticks}; {words}\n" for name, ticks, (words, _) in pupils)
+
+    arguments = [os.environ["PROGRAM"], "mark", str(number), "-", "--level", level]
+    start = time.monotonic()
+    report = subprocess.check_output(arguments, input=file, encoding="utf-8")
+    seconds = time.monotonic() - start
+    title, *lines = report.splitlines()
+    assert title == f"Puzzle {number}, {level}"
+    for line, expected in itertools.zip_longest(lines, expected_lines(pupils, sheet)):
+        assert line == expected, f"{title}: {line!r} should be {expected!r}"
+    return seconds
+
+
+def main():
+    random.seed(1)
+    rivals = [line.split(":")[0] for line in run("rivals", 0, "hard").splitlines()]
+    conditions = SHORT + [(words, read_rule(words)) for words in rivals[:36]]
+
+    def mixed(hidden):
+        close = near_miss(hidden, random.sample(IN_GUIDE_ORDER, random.randrange(5)))
+        return random.choice([("", None), close, random_rule(conditions, 3)])
+
+    for number, level in itertools.product(range(5), ["easy", "medium", "hard"]):
+        check_class(number, level, 5**number, mixed)
+
+    # An easy sheet has the most examples. Rules that each miss one gem need every one of them
+    # shown, and a run of "not" has to be worked through for every gem.
+    def slowest(hidden):
+        words, gems = near_miss(hidden, [random.choice(IN_GUIDE_ORDER)])
+        return ("not not " * ((500 - len(words)) // 8) + words), gems
+
+    seconds = check_class(9, "easy", 10_000, slowest)
+    print(f"10,000 pupils took {seconds:.1f} s")
+    assert seconds < 10
+
+
+if __name__ == "__main__":
+    main()
