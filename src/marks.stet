@@ -16,7 +16,24 @@ pub data Mark {
 
 const test_places: List<Size> = [0, 1, 2, 3, 4]
 
+spec fn sorts_wrongly(pupil: Pupil, gem: Gem, puzzle: Puzzle) -> Bool {
+  pupil.rule is some(written) and written.accepts(gem) != puzzle.rule.accepts(gem)
+}
+
 pub fn Mark.new(pupil: Pupil, puzzle: Puzzle) -> Mark {
+  claim result.name == pupil.name
+  claim every gem: Gem {
+    result.mistakes.has(gem) == sorts_wrongly(pupil, gem, puzzle)
+  }
+
+  claim (result.verdict is :no_rule) == (pupil.rule is none)
+  claim if pupil.rule is some(written) {
+    (result.verdict is :right)
+      == every gem: Gem { written.accepts(gem) == puzzle.rule.accepts(gem) }
+  }
+
+  claim is_true_verdict(result.verdict, result.mistakes, puzzle)
+
   Pupil { name, ticks, rule } = pupil
   right_ticks = places_ticked_as(ticks, puzzle, gem => puzzle.rule.accepts(gem))
   written = rule
@@ -33,7 +50,26 @@ fn places_ticked_as(ticks: [Tick], puzzle: Puzzle, accepts: fn(Gem) -> Bool) -> 
   )
 }
 
+spec fn is_true_verdict(verdict: Verdict, mistakes: [Gem], puzzle: Puzzle) -> Bool {
+  fits_examples = every example in puzzle.examples { not mistakes.has(example.gem) }
+  match verdict {
+    :no_rule | :right => mistakes.size == 0
+    :refuted(named) => named.size > 0 and every gem: Gem {
+      named.has(gem) == (mistakes.has(gem) and puzzle.examples.any(example => example.gem == gem))
+    }
+    :misses_test(at) => fits_examples
+      and at < puzzle.tests.size
+      and mistakes.has(puzzle.tests[at])
+      and every gem in puzzle.tests[..at] { not mistakes.has(gem) }
+    :misses_other(named) => fits_examples
+      and mistakes.has(named)
+      and every gem in puzzle.tests { not mistakes.has(gem) }
+  }
+}
+
 fn judge(mistakes: [Gem], puzzle: Puzzle) -> Verdict {
+  claim result is not :no_rule and is_true_verdict(result, mistakes, puzzle)
+
   first = mistakes.first() else return :right
   against = puzzle.in_sheet_order().map(example => example.gem).filter(gem => mistakes.has(gem))
   if not against.is_empty() { return :refuted(against) }
