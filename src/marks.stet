@@ -16,12 +16,26 @@ pub data Mark {
 
 const test_places: List<Size> = [0, 1, 2, 3, 4]
 
+spec fn says(tick: Tick, is_accepted: Bool) -> Bool {
+  (tick is :accepted and is_accepted) or (tick is :rejected and not is_accepted)
+}
+
 spec fn sorts_wrongly(pupil: Pupil, gem: Gem, puzzle: Puzzle) -> Bool {
   pupil.rule is some(written) and written.accepts(gem) != puzzle.rule.accepts(gem)
 }
 
 pub fn Mark.new(pupil: Pupil, puzzle: Puzzle) -> Mark {
   claim result.name == pupil.name
+  claim result.right_ticks.size == range_list(0, 5).count(at => result.right_ticks.has(at))
+  claim every at in 0..5 {
+    result.right_ticks.has(at) == says(pupil.ticks[at], puzzle.rule.accepts(puzzle.tests[at]))
+  }
+
+  // A pupil who has the right rule, and follows it, never loses a mark.
+  claim if result.verdict is :right and result.against_own_rule.is_empty() {
+    every at in 0..5 { pupil.ticks[at] is :blank or result.right_ticks.has(at) }
+  }
+
   claim every gem: Gem {
     result.mistakes.has(gem) == sorts_wrongly(pupil, gem, puzzle)
   }
