@@ -43,5 +43,5 @@
   report over the FILE that it's marking.
 - In a class file, tabs and no-break spaces count as spaces, and those around a rule don't count
   toward its 500 characters. A line is bad if it isn't UTF-8, or has a third semicolon.
-- A bad line's message covers its name, its ticks and its rule. A repeated name makes the later
-  line bad, and not the first.
+- If a bad line can be split into its fields, its message covers each one that's wrong. A repeated
+  name makes the later line bad, and not the first.

@@ -18,6 +18,52 @@ Gems vary in outline (round, teardrop, square, triangle), size (small, large), f
 step) and flecks (0 to 3). The repertoire has 16,132 rules: all that join up to three conditions on
 different features by "and" and "or", such as "it is large and (it is round or it has no flecks)".
 
+## Marking a class
+Type a line `NAME; TICKS; RULE` for each pupil, in a UTF-8 file. Names must all be different. The
+ticks are five of `A` (accepted), `R` (rejected) or `-` (blank), for Gems 1 to 5. The rule may be
+left off.
+
+    Desk 1; RARAR; it is small or it has step facets
+    Desk 2; RARRR; small
+    Desk 3; RARAR; not large
+    Desk 4; ra-ar
+    Desk 5; RRRAR; step
+
+Then `tmp/gemsort mark 7 class.txt` prints this. Give it the sheet's number and `--level`. It takes
+`--out` too, and `-` in place of the file reads standard input.
+
+    Puzzle 7, medium
+    Desk 1: 5/5; right rule
+    Desk 2: 4/5; refuted by A2 A3 A6 A7
+    Desk 3: 5/5; refuted by A2 A3 A6 A7; against own rule: Gem 4
+    Desk 4: 4/5; no rule
+    Desk 5: 4/5; refuted by A1 A4 A5 A8
+    Right by gem: 5 4 4 4 5
+    Same wrong rule: Desk 2, Desk 3
+    Show A2 to Desk 2, Desk 3
+    Show A1 to Desk 5
+
+Desk 3 has five right ticks, but their rule gets four examples wrong, and their tick for Gem 4
+doesn't follow from it. If no example refutes a wrong rule, its verdict names a test gem, or else
+describes another gem, as in `fits the examples, but wrongly accepts Gem 4`. The last lines are for
+the next lesson: how many pupils got each gem right, whose wrong rules mean the same, and which
+example to show to whom.
+
+If any line is bad, there's no report, and you're told what to correct on each. The exit code is
+then 1, as it is for a file that can't be read or has no pupils.
+
+### How to type a rule
+A rule is what follows "a gem is accepted if", with no full stop. It has up to 500 characters, in
+any case, and may use a feature any number of times. Its conditions are:
+- `round`, `teardrop`, `square`, `triangle`, `small`, `large`
+- `star`, `step`, `facets` (of either kind), `no facets`
+- `flecks` (at least one), `no flecks`, and exactly `0 flecks`, `1 fleck`, `2 flecks`, `3 flecks`
+- any of the 36 that `rivals` prints, typed whole, such as `it has 1 or 3 flecks`
+
+Join them with `and` or `or`. Mixing the two needs brackets: `triangle or (square and 1 fleck)`.
+`not` covers just the next condition, bracket or `not`. So `not small and star` is a large gem with
+star facets, and `not (small and star)` is any gem but a small one with star facets.
+
 ## What's proved
 For every puzzle that's made (see the claims in src/puzzles.stet):
 - The hidden rule is in the repertoire, uses as many features as the level says, has no odd
@@ -35,6 +81,17 @@ For every puzzle that's made (see the claims in src/puzzles.stet):
 The proofs stop before a puzzle is drawn or put into words. They take the table in
 src/conditions.stet and `Rule.accepts` as what a rule means, and they don't say that the search for
 a puzzle ends.
+
+For every class, once its file has been read (src/marks.stet and src/lesson.stet):
+- A pupil's score counts just their right ticks.
+- A rule is called right exactly when it sorts all 96 gems as the hidden rule does.
+- Every gem in a verdict is one that the rule sorts wrongly. "Refuted by" has all such examples.
+  "Fits the examples" is true, and comes with the first test gem that's wrong, if there is one.
+- Each refuted pupil is in exactly one `Show` group, whose example refutes their rule. No other
+  pupil is in any.
+
+These proofs take `Formula.accepts` as what a typed rule means. Reading the file and its rules, and
+putting the marks into words, are only tested.
 
 ## What's checked as it runs
 - That the test gems catch every wrong guess is proved because it's checked on every attempt. If
@@ -60,3 +117,10 @@ a puzzle ends.
 - Most examples are in a pair that differs in one way.
 - The five wrong guesses are all different, and none keeps out a closer and plainer one of its
   length.
+- Any rule that a key or `rivals` prints can be typed back in, and means the same.
+  src/formulas.tests tries all 16,132 on all 96 gems.
+- Every bad line of a class file is named, and then no report is printed or saved.
+- The rest of the report: its wording and order, "against own rule", "Right by gem", "Same wrong
+  rule", and that each `Show` line takes the example that refutes the most. test/mark.py marks 16
+  made-up classes from the sheets' pictures, and compares every line. The largest has ten thousand
+  pupils with rules of nearly 500 characters, and has to take under ten seconds.
