@@ -67,7 +67,7 @@ pub proof fn good_reasoning_is_never_punished(puzzle: Puzzle, belief: Rule) {
 
   listed = rules.put_in_order(belief)
   prove rules.repertoire().has(listed)
-  prove evidence.fits(listed, puzzle.examples)
+  prove evidence.fits(listed, puzzle.examples)  // Reordering keeps its meaning.
 
   // So the belief is the hidden rule, at most with its parts reordered.
   prove listed == puzzle.rule
