@@ -35,7 +35,8 @@ def verdict(rule, sheet):
         outline, size, facets, flecks = gem
         gems[f"{size} {outline}, {facets.replace('none', 'no')} facets, {NAMES[flecks]}"] = gem
     name = sheet.missed(rule, gems)[0]
-    return f"fits the examples, but wrongly {'accepts' if gems[name] in rule else 'rejects'} {name}"
+    verb = "accepts" if gems[name] in rule else "rejects"
+    return f"fits the examples, but wrongly {verb} {name}"
 
 
 def expected_lines(pupils, sheet):
