@@ -56,7 +56,7 @@ then 1, as it is for a file that can't be read or has no pupils.
 A rule is what follows "a gem is accepted if", with no full stop. It has up to 500 characters, in
 any case, and may use a feature any number of times. Its conditions are:
 - `round`, `teardrop`, `square`, `triangle`, `small`, `large`
-- `star`, `step`, `facets` (of either kind), `no facets`
+- `star` or `star facets`, `step` or `step facets`, `facets` (of either kind), `no facets`
 - `flecks` (at least one), `no flecks`, and exactly `0 flecks`, `1 fleck`, `2 flecks`, `3 flecks`
 - any of the 36 that `rivals` prints, typed whole, such as `it has 1 or 3 flecks`
 

@@ -31,7 +31,9 @@ const short_names: List<(Text, Condition)> = [
   ("triangle", :triangle),
   ("small", :small),
   ("large", :large),
+  ("star facets", :star),
   ("star", :star),
+  ("step facets", :step),
   ("step", :step),
   ("facets", :faceted),
   ("no facets", :no_facets),
@@ -45,7 +47,7 @@ const short_names: List<(Text, Condition)> = [
 
 data Phrase { words: List<Text>, condition: Condition }
 
-// No phrase is the start of another, so at most one matches at any place.
+// The first phrase that matches is taken, so "star facets" has to come before "star".
 const phrases: List<Phrase> = short_names.map(((name, condition)) => Phrase(name, condition))
   + Condition.all.map(condition => Phrase("it {condition.wording}", condition))
 

@@ -20,6 +20,8 @@ test "the short names mean what they say, and their counts are exact" {
   for size in gems.GemSize.all { expect_meaning(size.name, gem => gem.size == size) }
   expect_meaning("star", gem => gem.facets is :star)
   expect_meaning("step", gem => gem.facets is :step)
+  expect_meaning("star facets", gem => gem.facets is :star)
+  expect_meaning("step facets", gem => gem.facets is :step)
   expect_meaning("facets", gem => gem.facets is not :smooth)
   expect_meaning("no facets", gem => gem.facets is :smooth)
   expect_meaning("flecks", gem => gem.flecks > 0)
@@ -29,15 +31,17 @@ test "the short names mean what they say, and their counts are exact" {
   }
 }
 
-test "no phrase is the start of another" {
-  for phrase in phrases {
-    expect phrases.count(other => other.words.first_items(phrase.words.size) == phrase.words) == 1
+test "no phrase is the start of a later one" {
+  for at, phrase in phrases {
+    expect phrases[at..].count(other => other.words.first_items(phrase.words.size) == phrase.words)
+      == 1
   }
 }
 
 test "“not” covers just the next condition, bracket or “not”" {
   expect parse("not small and star") == :both(:opposite(:just(:small)), :just(:star))
   expect parse("not (small or star)") == :opposite(:either(:just(:small), :just(:star)))
+  expect parse("not star facets") == :opposite(:just(:star))
   expect parse("not not it is not round") == :opposite(:opposite(:just(:not_round)))
 }
 
@@ -58,7 +62,8 @@ test corrections_for {
   "(small or step"            => `match each "(" with a closing bracket`
   "small) or (step"           => `match each ")" with an opening bracket`
   "small and not"             => "add a condition at the end of the rule"
-  "star facets"               => `remove "facets", or put "and" or "or" before it`
+  "small facets"              => `remove "facets", or put "and" or "or" before it`
+  "no star facets"            => `write a whole condition at the start of "no star facets"`
   "small or 1 flecks"         => `write a whole condition at the start of "1 flecks"`
   "1 or 3 flecks"             => `write a whole condition at the start of "1 or 3 flecks"`
   "()"                        => `write a whole condition at the start of ")"`
