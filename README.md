@@ -53,8 +53,8 @@ If any line is bad, there's no report, and you're told what to correct on each. 
 then 1, as it is for a file that can't be read or has no pupils.
 
 ### How to type a rule
-A rule is what follows "a gem is accepted if", with no full stop. It has up to 500 characters, in
-any case, and may use a feature any number of times. Its conditions are:
+A rule is what follows "a gem is accepted if", and may end with a full stop. It has up to 500
+characters in all, in any case, and may use a feature any number of times. Its conditions are:
 - `round`, `teardrop`, `square`, `triangle`, `small`, `large`
 - `star` or `star facets`, `step` or `step facets`, `facets` (of either kind), `no facets`
 - `flecks` (at least one), `no flecks`, and exactly `0 flecks`, `1 fleck`, `2 flecks`, `3 flecks`

@@ -59,7 +59,7 @@ fn Phrase.new(text: Str, condition: Condition) -> Phrase {
 }
 
 pub fn parse(text: Str) -> Formula {
-  typed = split_words(text)
+  typed = split_words(unicode.trim(text).trim_suffix("."))
   unknown = Set.of(typed.filter(word => not known_words.has(word.lower_ascii())))
   var corrections = unknown.map(word => "replace the unknown word \"{word}\"")
   if text.char_count() > max_characters {

@@ -56,6 +56,11 @@ test "case and spacing don't matter" {
     == :both(:opposite(:just(:not_one_fleck)), :just(:star))
 }
 
+test "a rule may end with one full stop, after a condition or a bracket" {
+  rule = each("small", "not star facets", "(small or it has 1 or 3 flecks)")
+  expect parse(rule + each(".", " .", ". ")) == parse(rule)
+}
+
 test corrections_for {
   "small or step and large"   => `add brackets to mix "and" with "or"`
   "(small and step or large)" => `add brackets to mix "and" with "or"`
@@ -68,6 +73,11 @@ test corrections_for {
   "1 or 3 flecks"             => `write a whole condition at the start of "1 or 3 flecks"`
   "()"                        => `write a whole condition at the start of ")"`
   "notsmall"                  => `replace the unknown word "notsmall"`
+  "small.."                   => `replace the unknown word "small."`
+  "(small.)"                  => `replace the unknown word "small."`
+  "small. or step"            => `replace the unknown word "small."`
+  "small or."                 => "add a condition at the end of the rule"
+  "."                         => "add a condition at the end of the rule"
 }
 
 test "every unknown word is quoted once, as it was typed, even after another mistake" {
@@ -82,6 +92,11 @@ test "a rule has up to 500 characters, however deep it is" {
   expect parse("not" + "\u{a0}".repeat(493) + "star") == :opposite(:just(:star))
   expect corrections_for(deepest.replace("star", "small")) == "shorten the rule to 500 characters"
   expect corrections_for("(".repeat(500)) == "add a condition at the end of the rule"
+}
+
+test "a full stop counts toward the 500 characters" {
+  expect parse("star".pad_end(499) + ".") == :just(:star)
+  expect corrections_for("star".pad_end(500) + ".") == "shorten the rule to 500 characters"
 }
 
 fn written_out(formula: Formula) -> Text {
