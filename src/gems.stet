@@ -1,4 +1,5 @@
 // Gems, and the four features in which they vary.
+import unicode
 
 pub type Outline = round | teardrop | square | triangle
 pub type GemSize = small | large
@@ -14,6 +15,21 @@ pub type Value = Int where 0 <= it <= 3
 
 pub fn Gem.new(outline: Outline, size: GemSize, facets: Facets, flecks: Flecks) -> Gem {
   Gem { outline, size, facets, flecks }
+}
+
+pub fn Gem.description(self) -> Text {
+  facets = if @facets is :smooth { "no" } else { @facets.name }
+  "{@size} {@outline}, {facets} facets, {@flecks.with_noun("fleck", "flecks")}"
+}
+
+// Ignores case and spacing.
+pub fn Gem.from_description(text: Str) -> Gem? {
+  wanted = normalize(text)
+  all_gems().first_where(gem => normalize(gem.description()) == wanted)
+}
+
+fn normalize(description: Str) -> Text {
+  unicode.words(description.lower_ascii().replace(",", " , ")).join(" ")
 }
 
 pub fn Gem.value(self, feature: Feature) -> Value {

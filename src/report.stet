@@ -34,16 +34,11 @@ fn verdict_wording(verdict: Verdict, puzzle: Puzzle) -> Text {
     :right => "right rule"
     :refuted(examples) => "refuted by {examples.map(gem => puzzle.label(gem)).join(" ")}"
     :misses_test(at) => near_miss(puzzle.tests[at], "Gem {at + 1}", puzzle)
-    :misses_other(gem) => near_miss(gem, describe(gem), puzzle)
+    :misses_other(gem) => near_miss(gem, gem.description(), puzzle)
   }
 }
 
 fn near_miss(gem: Gem, name: Str, puzzle: Puzzle) -> Text {
   verb = if puzzle.rule.accepts(gem) { "rejects" } else { "accepts" }
   "fits the examples, but wrongly {verb} {name}"
-}
-
-fn describe(gem: Gem) -> Text {
-  facets = if gem.facets is :smooth { "no" } else { gem.facets.name }
-  "{gem.size} {gem.outline}, {facets} facets, {gem.flecks.with_noun("fleck", "flecks")}"
 }

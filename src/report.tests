@@ -1,9 +1,3 @@
-test describe {
-  Gem(:round, :small, :smooth, 1)  => "small round, no facets, 1 fleck"
-  Gem(:teardrop, :large, :star, 0) => "large teardrop, star facets, 0 flecks"
-  Gem(:square, :small, :step, 3)   => "small square, step facets, 3 flecks"
-}
-
 test "a rule that sorts just one gem wrongly isn't right, and its verdict names that gem" {
   puzzle = Puzzle(5, each(puzzles.Level.all))
   for gem in gems.all_gems() {
@@ -23,7 +17,7 @@ test "a rule that sorts just one gem wrongly isn't right, and its verdict names 
     } else if puzzle.tests.find(gem) is some(at) {
       "fits the examples, but wrongly {verb} Gem {at + 1}"
     } else {
-      "fits the examples, but wrongly {verb} {describe(gem)}"
+      "fits the examples, but wrongly {verb} {gem.description()}"
     }
 
     expect text(class, puzzle).contains("\nSam: 0/5; {verdict}\n")
