@@ -90,6 +90,10 @@ proof fn two_are_wrong(
   claim wrong_rule_count(repertoire, examples, feature_count) >= 2
 }
 
+pub fn WrongGuess.counting(self, added: Example) -> WrongGuess {
+  if added.refutes(@rule) { WrongGuess { ..self, misses: @misses + 1 } } else { self }
+}
+
 // Returns none if the rule fits every example.
 fn refute(rule: Rule, examples: [Example]) -> WrongGuess? {
   claim (result is none) == evidence.fits(rule, examples)

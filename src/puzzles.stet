@@ -1,4 +1,4 @@
-// Puts a whole puzzle together from its number and level.
+// Puts a whole puzzle together from its number and level, and adds a teacher's own examples.
 import random { Rng }
 import ./conditions { Condition }
 import ./evidence { Example }
@@ -18,6 +18,8 @@ pub type Number = Int where it >= 0, "can't be negative"
 // Each side needs enough gems for its examples and its test gems.
 const min_gems_per_side = 12
 
+const max_added = 3
+
 pub type Puzzle {
   pub readonly number: Number,
   pub readonly level: Level,
@@ -25,6 +27,7 @@ pub type Puzzle {
   pub readonly examples: List<Example>,
   pub readonly tests: List<Gem>,
   pub readonly wrong_guesses: List<WrongGuess>,
+  added: List<Gem> = [],  // These are in `examples` too.
 }
   claim is_fair_to_hide(@rule, @level)
   claim every example in @examples { example.is_accepted == @rule.accepts(example.gem) }
@@ -84,7 +87,33 @@ pub fn Puzzle.new(number: Number, level: Level) -> Puzzle {
   }
 }
 
-pub fn Puzzle.name(self) -> Text { "Puzzle {@number}, {@level.name}" }
+pub data Refusal { reason: Text }
+
+// The test gems and the wrong guesses aren't chosen again, so earlier sheets and marks still hold.
+pub fn Puzzle.add(edit self, gem: Gem) {
+  if @added.size >= max_added {
+    fail Refusal { reason: "at most {max_added} gems can be added" }
+  }
+
+  if @tests.find(gem) is some(at) {
+    fail Refusal { reason: "it's Gem {at + 1}, which pupils have to sort for themselves" }
+  }
+
+  if @added.has(gem) { fail Refusal { reason: "it's given twice" } }
+  if @examples.any(example => example.gem == gem) {
+    fail Refusal { reason: "it's already example {@label(gem)}" }
+  }
+
+  example = Example { gem, is_accepted: @rule.accepts(gem) }
+  @wrong_guesses = @wrong_guesses.map(guess => guess.counting(example))
+  @examples.push(example)
+  @added.push(gem)
+}
+
+pub fn Puzzle.name(self) -> Text {
+  name = "Puzzle {@number}, {@level.name}"
+  if @added.is_empty() { name } else { "{name} +{@added.size}" }
+}
 
 pub fn Puzzle.side(self, is_accepted: Bool) -> List<Gem> {
   // A tray has every example that the rule puts there, and no other gem.

@@ -74,3 +74,39 @@ test "the order of the gems gives nothing away" {
     made.count(puzzle => puzzle.side(true)[0].only_difference(puzzle.side(false)[0]) is not none)
   expect led_by_pair <= made.size / 3
 }
+
+test "added gems take the next labels in their trays, and the name counts them" {
+  var puzzle = Puzzle(7, :medium)
+  expect puzzle.name() == "Puzzle 7, medium"
+  for at, (gem, label) in [
+    (Gem(:square, :small, :step, 1), "A9"),
+    (Gem(:triangle, :large, :star, 0), "R6"),
+    (Gem(:round, :large, :step, 2), "A10"),
+  ] {
+    puzzle.add(gem)
+    expect puzzle.label(gem) == label and puzzle.name() == "Puzzle 7, medium +{at + 1}"
+  }
+}
+
+test "just the gems that aren't on the sheet can be added, and they leave the rest as it was" {
+  before = Puzzle(7, each(Level.all))
+  for gem in gems.all_gems() {
+    var puzzle = copy before
+    if before.tests.has(gem) or before.examples.any(example => example.gem == gem) {
+      expect puzzle.add(gem) fails Refusal { .. }
+      expect puzzle == before
+      continue
+    }
+
+    puzzle.add(gem)
+    expect_good(puzzle)
+    side = before.rule.accepts(gem)
+    expect puzzle.side(side) == before.side(side) + [gem]
+    expect puzzle.side(not side) == before.side(not side)
+    expect puzzle.rule == before.rule and puzzle.tests == before.tests
+    for at, guess in before.wrong_guesses {
+      misses = puzzle.examples.count(example => example.refutes(guess.rule))
+      expect puzzle.wrong_guesses[at] == WrongGuess { ..guess, misses }
+    }
+  }
+}
