@@ -64,6 +64,25 @@ Join them with `and` or `or`. Mixing the two needs brackets: `triangle or (squar
 `not` covers just the next condition, bracket or `not`. So `not small and star` is a large gem with
 star facets, and `not (small and star)` is any gem but a small one with star facets.
 
+## Adding an example
+When a class is stuck, or a wrong rule fits every example, hand out the sheet again with another
+gem on it. Say that a verdict for puzzle 9, easy, is `fits the examples, but wrongly rejects small
+triangle, no facets, 1 fleck`:
+
+    tmp/gemsort sheet 9 --level easy --add "small triangle, no facets, 1 fleck" -o tmp/again.svg
+
+This sheet is named `Puzzle 9, easy +1`. The gem is last in the Accepted tray, as A13. Give the same
+`--add` to `key`, `rivals` and `mark`, and it counts as an example there too, so that verdict becomes
+`refuted by A13`. The rule, the older labels, the scores and the key's five guesses don't change.
+
+Write a gem as `mark` describes one, in any case: its size and outline, then `no facets`,
+`star facets` or `step facets`, then `0 flecks`, `1 fleck`, `2 flecks` or `3 flecks`. You can give
+`--add` up to three times. Labels follow the order given, so use the same order in each command.
+
+If a gem can't be added, you're told why, nothing is printed or saved, and the exit code is 2. That
+happens if it's badly described, a fourth one, given twice, already an example, or one of the five
+gems that pupils have to sort.
+
 ## What's proved
 For every puzzle that's made (see the claims in src/puzzles.stet):
 - The hidden rule is in the repertoire, uses as many features as the level says, has no odd

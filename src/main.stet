@@ -1,5 +1,6 @@
 import cli
 import io
+import ./gems { Gem }
 import ./key
 import ./pupils
 import ./puzzles { Puzzle }
@@ -17,27 +18,52 @@ type Command =
 
 data Options {
   level: puzzles.Level = :medium,  // whether the rule uses one, two or three features
-  out: cli.File?,                  // save to this file, and don't print
+  out: cli.File?,  // save to this file, and don't print
+  add: List<Text>,  // add up to three examples, each as "small round, no facets, 1 fleck"
 }
 
 Command is cli.Cli
-Options is cli.Cli { level as "-l --level", out as "-o --out" }
+Options is cli.Cli { level as "-l --level", out as "-o --out", add as "--add GEM" }
+
+data CantAdd { description: Text, reason: Text }
 
 fn main() -> u8 {
   command = cli.read<Command>("gemsort") catch e { return cli.report(e) }
-  match command {
-    :sheet(number, options) => deliver(sheet.svg(Puzzle(number, options.level)), options.out)
-    :key(number, options) => deliver(key.svg(Puzzle(number, options.level)), options.out)
-    :rivals(number, options) => deliver(rivals.listing(Puzzle(number, options.level)), options.out)
-    :mark(number, file, options) => mark_class(number, file, options) catch e {
-      match e {
-        io.Error(reason) => io.print_error("gemsort: {reason}")
-        pupils.BadClass(bad) => for message in bad.messages { io.print_error("gemsort: {message}") }
+  run(command) catch e {
+    match e {
+      CantAdd(gem) => {
+        io.print_error("gemsort: can't add \"{gem.description}\": {gem.reason}")
+        return 2
       }
-
-      1
+      io.Error(reason) => io.print_error("gemsort: {reason}")
+      pupils.BadClass(bad) => for message in bad.messages { io.print_error("gemsort: {message}") }
     }
+
+    1
   }
+}
+
+fn run(command: Command) -> u8 {
+  match command {
+    :sheet(number, options) => deliver(sheet.svg(make_puzzle(number, options)), options.out)
+    :key(number, options) => deliver(key.svg(make_puzzle(number, options)), options.out)
+    :rivals(number, options) => deliver(rivals.listing(make_puzzle(number, options)), options.out)
+    :mark(number, file, options) => mark_class(number, file, options)
+  }
+}
+
+fn make_puzzle(number: puzzles.Number, options: Options) -> Puzzle {
+  var puzzle = Puzzle(number, options.level)
+  for description in options.add {
+    gem = Gem.from_description(description) else fail CantAdd {
+      description,
+      reason: `write it like "small round, no facets, 1 fleck" or "large square, star facets, 0 flecks"`,
+    }
+
+    puzzle.add(gem) catch e { fail CantAdd { description, reason: e.reason } }
+  }
+
+  puzzle
 }
 
 fn mark_class(number: puzzles.Number, file: cli.FileOrDash, options: Options) -> u8 {
@@ -45,8 +71,9 @@ fn mark_class(number: puzzles.Number, file: cli.FileOrDash, options: Options) ->
     return cli.report(cli.invalid("gemsort", "--out would replace the class file"))
   }
 
+  puzzle = make_puzzle(number, options)
   class = pupils.parse_class(io.reader_or_stdin(file.path()).read_all())
-  deliver(report.text(class, Puzzle(number, options.level)), options.out)
+  deliver(report.text(class, puzzle), options.out)
 }
 
 fn would_replace(file: cli.FileOrDash, out: cli.File?) -> Bool {

@@ -208,3 +208,143 @@ test "a rule may accept every gem or none, and a tie goes to the earlier example
     expect run_command("mark 7 -", input: class) == CommandResult { stdout }
   })
 }
+
+test "a rule may name its facets in full, and end with a full stop" with scenarios {
+  with_tool(() => {
+    class = """
+      Desk 1; RARAR; (small or step facets).
+      Desk 2; RARAR; it is small or it has step facets.
+      Desk 3; RAAAR; not star facets
+
+      """
+    stdout = """
+      Puzzle 7, medium
+      Desk 1: 5/5; right rule
+      Desk 2: 5/5; right rule
+      Desk 3: 4/5; refuted by A5 A8 R1 R2 R3
+      Right by gem: 3 3 2 3 3
+      Show A5 to Desk 3
+
+      """
+    expect run_command("mark 7 -", input: class) == CommandResult { stdout }
+  })
+}
+
+fn adding(descriptions: [Str]) -> Text { descriptions.map(gem => " --add '{gem}'").join("") }
+
+test "an added gem refutes a rule that fitted every example" with scenarios {
+  with_tool(() => {
+    class = """
+      Desk 1; AARRR; triangle and not (small and no facets and 1 fleck)
+      Desk 2; AARRR; triangle
+
+      """
+    stdout = """
+      Puzzle 9, easy +1
+      Desk 1: 5/5; refuted by A13
+      Desk 2: 5/5; right rule
+      Right by gem: 2 2 2 2 2
+      Show A13 to Desk 1
+
+      """
+    arguments = "mark 9 - --level easy" + adding(["small triangle, no facets, 1 fleck"])
+    expect run_command(arguments, input: class) == CommandResult { stdout }
+  })
+}
+
+test "three gems can be added, and are labeled in the order given" with scenarios {
+  with_tool(() => {
+    class = """
+      Desk 1; RARAR; (small or step) and not (small and step)
+      Desk 2; RARRR; small
+      Desk 3; AAAAA; small or large
+
+      """
+    stdout = """
+      Puzzle 7, medium +3
+      Desk 1: 5/5; refuted by A9
+      Desk 2: 4/5; refuted by A2 A3 A6 A7 A10
+      Desk 3: 2/5; refuted by R1 R2 R3 R4 R5 R6
+      Right by gem: 2 3 2 2 2
+      Show A2 to Desk 2
+      Show A9 to Desk 1
+      Show R1 to Desk 3
+
+      """
+    arguments = "mark 7 -" + adding([
+      "large triangle, star facets, 0 flecks",
+      "small square, step facets, 1 fleck",
+      "large round, step facets, 2 flecks",
+    ])
+    expect run_command(arguments, input: class) == CommandResult { stdout }
+  })
+}
+
+test "an added gem is shown first if it refutes the most pupils, however it's typed"
+    with scenarios {
+  with_tool(() => {
+    class = """
+      Desk 1; RAARR; 2 flecks and large
+      Desk 2; RAAAR; 2 flecks and (large or not step) and not (small and round)
+
+      """
+    stdout = """
+      Puzzle 12, hard +1
+      Desk 1: 4/5; refuted by A1 A2 A6 A7 A8
+      Desk 2: 5/5; refuted by A8
+      Right by gem: 2 2 2 1 2
+      Show A8 to Desk 1, Desk 2
+
+      """
+    arguments = "mark 12 - --level hard" + adding([" SMALL Round ,no  facets, 2 Flecks "])
+    expect run_command(arguments, input: class) == CommandResult { stdout }
+  })
+}
+
+// The last gem is the one at fault.
+fn expect_refused(descriptions: [Str], reason: Str) {
+  stderr = "gemsort: can't add \"{descriptions[descriptions.size - 1]}\": {reason}\n"
+  write_file("saved", "last week's")
+  for command in ["sheet 7", "key 7", "rivals 7", "mark 7 -", "mark 7 missing.txt"] {
+    for out in ["", " --out saved"] {
+      expect run_command(command + adding(descriptions) + out, input: "Sam; RARAR")
+        == CommandResult { exit_code: 2, stderr }
+    }
+  }
+
+  expect read_file("saved") == "last week's"
+}
+
+test "a badly described gem is refused" with scenarios {
+  with_tool(
+    () => expect_refused(
+      ["small round, 1 fleck"],
+      `write it like "small round, no facets, 1 fleck" or "large square, star facets, 0 flecks"`,
+    )
+  )
+}
+
+test "a fourth gem is refused" with scenarios {
+  four = [
+    "small round, step facets, 0 flecks",
+    "small round, step facets, 1 fleck",
+    "small round, step facets, 2 flecks",
+    "small round, step facets, 3 flecks",
+  ]
+  with_tool(() => expect_refused(four, "at most 3 gems can be added"))
+}
+
+test "a gem that's given twice is refused" with scenarios {
+  twice = ["small round, no facets, 1 fleck", "Small round, no facets, 1 fleck"]
+  with_tool(() => expect_refused(twice, "it's given twice"))
+}
+
+test "an example or a test gem is refused, by its label" with scenarios {
+  with_tool(() => {
+    expect_refused(["large triangle, no facets, 2 flecks"], "it's already example R2")
+    expect_refused(
+      [Puzzle(7, :medium).tests[3].description()],
+      "it's Gem 4, which pupils have to sort for themselves",
+    )
+  })
+}

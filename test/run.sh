@@ -20,3 +20,8 @@ for arguments in "7 class.txt -l easy" "--level easy 7 ./class.txt" "7 -l easy c
   "$PROGRAM" mark -o saved $arguments
   cmp printed saved
 done
+
+gem='small round, no facets, 1 fleck'
+"$PROGRAM" mark 7 - --add "$gem" < class.txt > printed
+"$PROGRAM" mark --add "$gem" 7 class.txt | cmp printed -
+"$PROGRAM" mark 7 --add "$gem" class.txt | cmp printed -
