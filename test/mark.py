@@ -12,7 +12,8 @@ import sys
 import time
 
 sys.dont_write_bytecode = True
-from solve import FEATURES, GEMS, SolvedSheet, having, read_page, read_rule, run
+from solve import FEATURES, GEMS, SolvedSheet, having, read_page, read_rule
+from solve import describe, options, puzzle_name, run
 
 IN_GUIDE_ORDER = list(itertools.product(*FEATURES.values()))
 NAMES = {"none": "no facets", "0": "0 flecks", "1": "1 fleck", "2": "2 flecks", "3": "3 flecks"}
@@ -30,10 +31,7 @@ def verdict(rule, sheet):
         return "right rule"
     if labels := sheet.missed(rule, sheet.examples):
         return "refuted by " + " ".join(labels)
-    gems = dict(sheet.tests)
-    for gem in IN_GUIDE_ORDER:
-        outline, size, facets, flecks = gem
-        gems[f"{size} {outline}, {facets.replace('none', 'no')} facets, {NAMES[flecks]}"] = gem
+    gems = sheet.tests | {describe(gem): gem for gem in IN_GUIDE_ORDER}
     name = sheet.missed(rule, gems)[0]
     verb = "accepts" if gems[name] in rule else "rejects"
     return f"fits the examples, but wrongly {verb} {name}"
@@ -86,9 +84,10 @@ def near_miss(rule, gems):
     return words, accepted ^ set(gems)
 
 
-def check_class(number, level, size, make_rule):
+def check_class(number, level, size, make_rule, added_count=0):
     """Returns how many seconds the program took."""
-    sheet = SolvedSheet(run("sheet", number, level))
+    added = random.sample(SolvedSheet(run("sheet", number, level)).unused_gems(), added_count)
+    sheet = SolvedSheet(run("sheet", number, level, added))
     _, prose = read_page(run("key", number, level))
     hidden = re.search(r"A gem is accepted if (.*?)\.", prose)[1], sheet.rule
     rules = (rule for rule in iter(lambda: make_rule(hidden), None) if len(rule[0]) <= 500)
@@ -98,12 +97,12 @@ def check_class(number, level, size, make_rule):
     ]
     file = "".join(f"{name}; {ticks}; {words}\n" for name, ticks, (words, _) in pupils)
 
-    arguments = [os.environ["PROGRAM"], "mark", str(number), "-", "--level", level]
+    arguments = [os.environ["PROGRAM"], "mark", str(number), "-", *options(level, added)]
     start = time.monotonic()
     report = subprocess.check_output(arguments, input=file, encoding="utf-8")
     seconds = time.monotonic() - start
     title, *lines = report.splitlines()
-    assert title == f"Puzzle {number}, {level}"
+    assert title == puzzle_name(number, level, added)
     for line, expected in itertools.zip_longest(lines, expected_lines(pupils, sheet)):
         assert line == expected, f"{title}: {line!r} should be {expected!r}"
     return seconds
@@ -120,6 +119,7 @@ def main():
 
     for number, level in itertools.product(range(5), ["easy", "medium", "hard"]):
         check_class(number, level, 5**number, mixed)
+        check_class(number, level, 5**number, mixed, added_count=1 + number % 3)
 
     # An easy sheet has the most examples. Rules that each miss one gem need every one of them
     # shown, and a run of "not" has to be worked through for every gem.
@@ -127,9 +127,10 @@ def main():
         words, gems = near_miss(hidden, [random.choice(IN_GUIDE_ORDER)])
         return ("not not " * ((500 - len(words)) // 8) + words), gems
 
-    seconds = check_class(9, "easy", 10_000, slowest)
-    print(f"10,000 pupils took {seconds:.1f} s")
-    assert seconds < 10
+    for added_count in 0, 3:
+        seconds = check_class(9, "easy", 10_000, slowest, added_count)
+        print(f"10,000 pupils and {added_count} added gems took {seconds:.1f} s")
+        assert seconds < 10
 
 
 if __name__ == "__main__":

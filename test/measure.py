@@ -7,11 +7,12 @@ An argument sets how many numbers are tried.
 """
 import itertools
 import math
+import random
 import re
 import sys
 import xml.etree.ElementTree as ET
 
-from solve import GEMS, SVG, read_gem, run
+from solve import GEMS, SVG, SolvedSheet, puzzle_name, read_gem, run
 
 MIN_SIZE_RATIO = 1.4  # Any large gem against any small one, whatever their outlines.
 MIN_CAPTION_RATIO = 2  # How much farther a caption is from any other gem than from its own.
@@ -33,7 +34,8 @@ LETTERS_BY_WIDTH = {
     "400": {
         28: "ijl", 30: "IJ", 32: " ,.’", 34: ":", 36: "f", 40: "()t", 42: "r", 52: "“”", 54: "sz",
         56: "Lc", 58: "Fk", 60: "vxy", 62: "PTYaeo", 64: "0123456789ESbdghnpqu", 66: "K",
-        70: "ABCRVXZ", 74: "U", 76: "HN", 78: "DG", 80: "OQ", 82: "w", 88: "M", 98: "m", 100: "W",
+        70: "ABCRVXZ", 74: "U", 76: "HN", 78: "DG", 80: "OQ", 82: "w", 84: "+", 88: "M", 98: "m",
+        100: "W",
     },
     "700": {
         36: " ijl", 38: ",.IJ’", 40: ":", 44: "f", 46: "()", 48: "t", 50: "r", 60: "csz", 64: "L",
@@ -276,22 +278,33 @@ def check_pairing(sheet, key, name):
     assert sheet.tints_behind(r"^R\d+$") == {rejected}, "the key's colors aren't the sheet's"
 
 
+def three_for_fuller_tray(number, level):
+    """Adding these makes the sheet as crowded as it can be."""
+    sheet = SolvedSheet(run("sheet", number, level))
+    sides = [sheet.side(gem) for gem in sheet.examples.values()]
+    gems = sheet.unused_gems()
+    random.shuffle(gems)
+    return sorted(gems, key=lambda gem: -sides.count(sheet.side(gem)))[:3]
+
+
 def main():
+    random.seed(1)
     count = int(sys.argv[1]) if sys.argv[1:] else 25
     seen, page_scales = set(), set()
     for number in [*range(count), WIDE_RULE_NUMBER]:
         colors = set()
         for level in ["easy", "medium", "hard"]:
             print("puzzle", number, level, flush=True)
-            sheet, key = (Page(run(command, number, level)) for command in ("sheet", "key"))
-            check_pairing(sheet, key, f"Puzzle {number}, {level}")
-            for page in sheet, key:
-                check_gems(page)
-                check_layout(page)
-                check_captions(page)
-                colors |= {(picture.group.get("stroke"), *page.stone) for picture in page.pictures}
-                seen |= {picture.gem for picture in page.pictures}
-                page_scales.add(page.scale)
+            for added in [], three_for_fuller_tray(number, level):
+                sheet, key = (Page(run(kind, number, level, added)) for kind in ("sheet", "key"))
+                check_pairing(sheet, key, puzzle_name(number, level, added))
+                for page in sheet, key:
+                    check_gems(page)
+                    check_layout(page)
+                    check_captions(page)
+                    colors |= {(picture.group.get("stroke"), *page.stone) for picture in page.pictures}
+                    seen |= {picture.gem for picture in page.pictures}
+                    page_scales.add(page.scale)
         assert len(colors) == 1, "one number's gems differ in color"
     assert seen == GEMS, "some gem was never measured"
     assert len(page_scales) > 1, "no page that had to shrink was measured"

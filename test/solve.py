@@ -8,6 +8,7 @@ import functools
 import itertools
 import operator
 import os
+import random
 import re
 import subprocess
 import sys
@@ -146,6 +147,9 @@ class SolvedSheet:
     def side(self, gem):
         return "Accepted" if gem in self.rule else "Rejected"
 
+    def unused_gems(self):
+        return sorted(GEMS - {*self.examples.values(), *self.tests.values()})
+
 
 def check_key(source, sheet):
     gems, prose = read_page(source)
@@ -193,12 +197,44 @@ def check_rivals(listing, sheet):
     assert ranks == sorted(ranks), "short rules and near misses don't come first"
 
 
-def run(command, number, level):
-    arguments = [os.environ["PROGRAM"], command, str(number), "--level", level]
+def check_added(number, level, before, added):
+    after = SolvedSheet(run("sheet", number, level, added))
+    assert (after.rule, after.tests) == (before.rule, before.tests)
+    expected = dict(before.examples)
+    for gem in added:
+        tray = before.side(gem)[0]
+        expected[f"{tray}{sum(label[0] == tray for label in expected) + 1}"] = gem
+    assert list(after.examples.items()) == sorted(expected.items(), key=lambda item: item[0][0])
+
+    keys = [run("key", number, level, gems) for gems in ([], added)]
+    old, new = (re.findall("“Accepted if .*?”", read_page(key)[1]) for key in keys)
+    assert old == new, "the key's guesses changed"
+    check_key(keys[1], after)
+    if number == 0:
+        check_rivals(run("rivals", number, level, added), after)
+
+
+def describe(gem):
+    outline, size, facets, flecks = gem
+    noun = "fleck" if flecks == "1" else "flecks"
+    return f"{size} {outline}, {facets.replace('none', 'no')} facets, {flecks} {noun}"
+
+
+def puzzle_name(number, level, added):
+    return f"Puzzle {number}, {level}" + (f" +{len(added)}" if added else "")
+
+
+def options(level, added):
+    return ["--level", level] + [word for gem in added for word in ("--add", describe(gem))]
+
+
+def run(command, number, level, added=()):
+    arguments = [os.environ["PROGRAM"], command, str(number), *options(level, added)]
     return subprocess.check_output(arguments, encoding="utf-8")
 
 
 def main():
+    random.seed(1)
     count = int(sys.argv[1]) if sys.argv[1:] else 25
     for number, level in itertools.product(range(count), ["easy", "medium", "hard"]):
         print("puzzle", number, level, flush=True)
@@ -206,6 +242,7 @@ def main():
         check_key(run("key", number, level), sheet)
         if number == 0:
             check_rivals(run("rivals", number, level), sheet)
+        check_added(number, level, sheet, random.sample(sheet.unused_gems(), 3 - number % 3))
 
 
 if __name__ == "__main__":
