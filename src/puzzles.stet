@@ -27,7 +27,7 @@ pub type Puzzle {
   pub readonly examples: List<Example>,
   pub readonly tests: List<Gem>,
   pub readonly wrong_guesses: List<WrongGuess>,
-  added: List<Gem> = [],  // These are in `examples` too.
+  added: List<Gem> = [],
 }
   claim is_fair_to_hide(@rule, @level)
   claim every example in @examples { example.is_accepted == @rule.accepts(example.gem) }
@@ -39,6 +39,7 @@ pub type Puzzle {
   claim @examples.count(example => not example.is_accepted) >= 5
   claim every gem: Gem { evidence.shows_values_of(@examples, gem) }
   claim every condition in @rule.conditions() { evidence.has_pair(@examples, condition.feature) }
+  claim every gem in @added { @examples.any(example => example.gem == gem) }
   claim quiz.are_five_new_gems(@tests, @examples)
   claim quiz.are_balanced(@tests, @rule)
   claim @wrong_guesses.size == 5
@@ -77,7 +78,7 @@ pub proof fn good_reasoning_is_never_punished(puzzle: Puzzle, belief: Rule) {
 }
 
 pub fn Puzzle.new(number: Number, level: Level) -> Puzzle {
-  claim result.number == number and result.level == level
+  claim result.number == number and result.level == level and result.added.is_empty()
 
   var rng = random.stream(number, level.feature_count)
   candidates = hidden_rules(level)
@@ -91,6 +92,24 @@ pub data Refusal { reason: Text }
 
 // The test gems and the wrong guesses aren't chosen again, so earlier sheets and marks still hold.
 pub fn Puzzle.add(edit self, gem: Gem) {
+  claim succeeds
+    == ((old @added).size < 3
+      and not (old @tests).has(gem)
+      and (old @examples).all(example => example.gem != gem))
+  claim if succeeds { @added == old @added + [gem] } else { self == old self }
+
+  // The gem goes last in the tray where the rule puts it.
+  claim if succeeds {
+    @side(@rule.accepts(gem)) == (old self).side(@rule.accepts(gem)) + [gem]
+      and @side(not @rule.accepts(gem)) == (old self).side(not @rule.accepts(gem))
+  }
+
+  claim every older in old @examples { @label(older.gem) == (old self).label(older.gem) }
+  claim every at, guess in old @wrong_guesses { @wrong_guesses[at].rule == guess.rule }
+
+  // No score changes, since Mark.new's claims tie a score to the ticks and these two.
+  claim @rule == old @rule and @tests == old @tests
+
   if @added.size >= max_added {
     fail Refusal { reason: "at most {max_added} gems can be added" }
   }
