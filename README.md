@@ -72,7 +72,7 @@ triangle, no facets, 1 fleck`:
     tmp/gemsort sheet 9 --level easy --add "small triangle, no facets, 1 fleck" -o tmp/again.svg
 
 This sheet is named `Puzzle 9, easy +1`. The gem is last in the Accepted tray, as A13. Give the same
-`--add` to `key`, `rivals` and `mark`, and it counts as an example there too, so that verdict becomes
+`--add` to `key`, `rivals` and `mark`, and it counts as an example there too, so the verdict is now
 `refuted by A13`. The rule, the older labels, the scores and the key's five guesses don't change.
 
 Write a gem as `mark` describes one, in any case: its size and outline, then `no facets`,
@@ -84,7 +84,7 @@ happens if it's badly described, a fourth one, given twice, already an example, 
 gems that pupils have to sort.
 
 ## What's proved
-For every puzzle that's made (see the claims in src/puzzles.stet):
+For every puzzle that's made, with or without added gems (see the claims in src/puzzles.stet):
 - The hidden rule is in the repertoire, uses as many features as the level says, has no odd
   condition such as "has 0 or 3 flecks", and puts at least 12 of the 96 gems on each side.
 - Every example is on the side that the hidden rule requires, and none is repeated.
@@ -96,6 +96,12 @@ For every puzzle that's made (see the claims in src/puzzles.stet):
 - There are five different test gems, and none is a copy of an example. Two or three are accepted.
 - There are five wrong guesses for the key, all from the repertoire. Each comes with an example that
   it sorts wrongly and a true count of those that it misses, and gets at least one test gem wrong.
+
+For every gem that a teacher asks to add, once its description has been read (`Puzzle.add`):
+- It's added exactly when it's neither an example, a test gem nor a fourth one.
+- It goes last in the tray that the hidden rule requires, and every older example keeps its label.
+- The five wrong guesses stay the same, in the same order. So do the hidden rule and the test gems,
+  and with them every pupil's score.
 
 The proofs stop before a puzzle is drawn or put into words. They take the table in
 src/conditions.stet and `Rule.accepts` as what a rule means, and they don't say that the search for
@@ -121,25 +127,30 @@ putting the marks into words, are only tested.
 ## What's only tested
 - The pages show the puzzle truly, each rule means what its words say, and no condition is missing
   from the table. test/solve.py solves 75 sheets from their pictures alone, with its own list of
-  rules, and checks their keys.
+  rules, and checks their keys. It then adds up to three gems to each, and checks that they're drawn
+  as described, take the next labels, and count in the key and, for three sheets, in `rivals`.
+- Each of the 96 gems is read back from its description. If one can't be added, the reason is
+  given, and nothing is printed or saved.
 - The sheet's instructions allow just the rules in the repertoire, and no rule's wording can be
   grouped in two ways. The tests look for certain phrases, and no pupil has tried them.
 - A pupil can see each feature. test/measure.py measures 78 sheets and their keys at printed size:
   large gems are at least 1.4 times as big as small ones, flecks are dark and apart, facets show,
   each caption is nearest to its own gem, nothing overlaps or leaves the paper, and color is no
   clue. It works from the SVG's geometry, and takes text to be as wide as in DejaVu Sans, which is
-  wider than the Helvetica or Arial that the pages ask for.
+  wider than the Helvetica or Arial that the pages ask for. Each page is measured again with three
+  gems added to the fuller tray.
 - A number gives the puzzle that it gave in earlier builds. src/reprints.tests pins the rule, the
   examples and the test gems of 159 puzzles.
 - A puzzle is always found.
 - The order of the gems gives away neither the answers nor the pairs.
 - Most examples are in a pair that differs in one way.
 - The five wrong guesses are all different, and none keeps out a closer and plainer one of its
-  length.
+  length, going by the examples before any is added.
 - Any rule that a key or `rivals` prints can be typed back in, and means the same.
   src/formulas.tests tries all 16,132 on all 96 gems.
 - Every bad line of a class file is named, and then no report is printed or saved.
 - The rest of the report: its wording and order, "against own rule", "Right by gem", "Same wrong
-  rule", and that each `Show` line takes the example that refutes the most. test/mark.py marks 16
-  made-up classes from the sheets' pictures, and compares every line. The largest has ten thousand
-  pupils with rules of nearly 500 characters, and has to take under ten seconds.
+  rule", and that each `Show` line takes the example that refutes the most. test/mark.py marks 32
+  made-up classes from the sheets' pictures, half of them with added gems, and compares every line.
+  The largest have ten thousand pupils with rules of nearly 500 characters, and each has to take
+  under ten seconds.
