@@ -302,7 +302,7 @@ def main():
                     check_gems(page)
                     check_layout(page)
                     check_captions(page)
-                    colors |= {(picture.group.get("stroke"), *page.stone) for picture in page.pictures}
+                    colors |= {(each.group.get("stroke"), *page.stone) for each in page.pictures}
                     seen |= {picture.gem for picture in page.pictures}
                     page_scales.add(page.scale)
         assert len(colors) == 1, "one number's gems differ in color"
