@@ -84,39 +84,43 @@ happens if it's badly described, a fourth one, given twice, already an example, 
 gems that pupils have to sort.
 
 ## What's proved
+The test gems are the five that pupils are asked to sort.
+
 For every puzzle that's made, with or without added gems (see the claims in src/puzzles.stet):
 - The hidden rule is in the repertoire, uses as many features as the level says, has no odd
   condition such as "has 0 or 3 flecks", and puts at least 12 of the 96 gems on each side.
 - Every example is on the side that the hidden rule requires, and none is repeated.
-- Each side has at least five examples. Between them they show every value of every feature, and
-  for each feature of the rule, a pair on opposite sides that differs in that feature alone.
-- No other rule in the repertoire fits the examples, and the repertoire is complete. So a pupil
-  whose rule fits the examples gets all five test gems right, as long as that rule joins up to three
-  of the listed conditions, each on a different feature.
+- Each side has at least five examples, and every outline, size, kind of facets and number of flecks
+  appears in some example.
+- For each feature of the rule, two examples on opposite sides differ in that feature alone.
+- No other rule in the repertoire fits all the examples.
+- A pupil who follows a rule that fits all the examples gets all five test gems right, as long as it
+  joins up to three of the 36 conditions by "and" and "or", each on a different feature.
 - There are five different test gems, and none is a copy of an example. Two or three are accepted.
-- There are five wrong guesses for the key, all from the repertoire. Each comes with an example that
-  it sorts wrongly and a true count of those that it misses, and gets at least one test gem wrong.
+- The key has five wrong guesses from the repertoire. Each comes with an example that it gets wrong,
+  and a true count of how many it gets wrong. Each also gets at least one test gem wrong.
 
-For every gem that a teacher asks to add, once its description has been read (`Puzzle.add`):
-- It's added exactly when it's neither an example, a test gem nor a fourth one.
+For every gem that a teacher asks to add (`Puzzle.add`):
+- It's added unless it's already an example, is a test gem or would be the fourth.
 - It goes last in the tray that the hidden rule requires, and every older example keeps its label.
-- The five wrong guesses stay the same, in the same order. So do the hidden rule and the test gems,
-  and with them every pupil's score.
+- The hidden rule and the test gems don't change, so no pupil's score does. The key keeps its five
+  wrong guesses, in the same order.
 
-The proofs stop before a puzzle is drawn or put into words. They take the table in
-src/conditions.stet and `Rule.accepts` as what a rule means, and they don't say that the search for
-a puzzle ends.
-
-For every class, once its file has been read (src/marks.stet and src/lesson.stet):
-- A pupil's score counts just their right ticks.
+For every class (src/marks.stet and src/lesson.stet):
+- A pupil's score is the number of their ticks that are right.
 - A rule is called right exactly when it sorts all 96 gems as the hidden rule does.
-- Every gem in a verdict is one that the rule sorts wrongly. "Refuted by" has all such examples.
-  "Fits the examples" is true, and comes with the first test gem that's wrong, if there is one.
+- Every gem in a verdict is one that the rule sorts wrongly. "Refuted by" lists every example that
+  it gets wrong. "Fits the examples" is said only if it gets none wrong, and names the first test
+  gem that it gets wrong, if there is one.
 - Each refuted pupil is in exactly one `Show` group, whose example refutes their rule. No other
   pupil is in any.
 
-These proofs take `Formula.accepts` as what a typed rule means. Reading the file and its rules, and
-putting the marks into words, are only tested.
+These proofs cover what the program works out, and not what it reads or writes. So it's only tested
+that:
+- your options, added gems, class file and typed rules are read as you wrote them
+- each condition, and "and", "or" and "not", mean what their words say
+- the pictures, labels and words on the pages and in the report show what was worked out
+- a puzzle is found for every number
 
 ## What's checked as it runs
 - That the test gems catch every wrong guess is proved because it's checked on every attempt. If
@@ -141,7 +145,6 @@ putting the marks into words, are only tested.
   gems added to the fuller tray.
 - A number gives the puzzle that it gave in earlier builds. src/reprints.tests pins the rule, the
   examples and the test gems of 159 puzzles.
-- A puzzle is always found.
 - The order of the gems gives away neither the answers nor the pairs.
 - Most examples are in a pair that differs in one way.
 - The five wrong guesses are all different, and none keeps out a closer and plainer one of its
