@@ -1,5 +1,5 @@
 // These tests run the real main on a simulated machine.
-import server/scenarios { CommandResult, read_file, run_command, write_file }
+import server/scenarios { CommandResult, read_file, read_file_bytes, run_command, write_file }
 
 fn with_tool(scene: fn()) { scenarios.run(main, autostart: false, scene) }
 
@@ -77,6 +77,24 @@ test "a report is saved, but never over the class file" with scenarios {
       == "Puzzle 7, medium\nSam: 4/5; no rule\nRight by gem: 1 1 1 1 0\n"
     expect run_command("mark 7 class.txt -o ./class.txt").exit_code == 2
     expect read_file("class.txt") == "Sam; RARAA"
+  })
+}
+
+fn expect_kept(contents: [u8], arguments: Str, input: [u8]) {
+  write_file("class.txt", contents)
+  outcome = run_command(arguments, input)
+  expect outcome.exit_code == 2 and outcome.stdout == ""
+  expect outcome.stderr.contains("--out would replace a class file")
+  expect read_file_bytes("class.txt") == contents
+}
+
+test "a class file that's piped in isn't replaced by its report" with scenarios {
+  with_tool(() => {
+    class = "Ann; RARAR; small or step\n"
+    expect_kept(class, "mark 7 - -o class.txt", input: class)
+    expect run_command("mark 7 class.txt") == CommandResult {
+      stdout: "Puzzle 7, medium\nAnn: 5/5; right rule\nRight by gem: 1 1 1 1 1\n",
+    }
   })
 }
 

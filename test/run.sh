@@ -25,3 +25,18 @@ gem='small round, no facets, 1 fleck'
 "$PROGRAM" mark 7 - --add "$gem" < class.txt > printed
 "$PROGRAM" mark --add "$gem" 7 class.txt | cmp printed -
 "$PROGRAM" mark 7 --add "$gem" class.txt | cmp printed -
+
+# Runs a shell line that has to refuse to save over class.txt.
+expect_kept() {
+  cp class.txt before
+  code=0
+  sh -c "$1" > printed 2> complaint || code=$?
+  cmp class.txt before
+  test $code = 2
+  test ! -s printed
+  grep -q 'would replace a class file' complaint
+}
+
+echo 'Ann; RARAR; small or step' > class.txt
+expect_kept '"$PROGRAM" mark 7 - -o class.txt < class.txt'
+expect_kept 'cat class.txt | "$PROGRAM" mark 7 - -o class.txt'
