@@ -40,3 +40,23 @@ expect_kept() {
 echo 'Ann; RARAR; small or step' > class.txt
 expect_kept '"$PROGRAM" mark 7 - -o class.txt < class.txt'
 expect_kept 'cat class.txt | "$PROGRAM" mark 7 - -o class.txt'
+
+# With a heading, this is only known for a class file because it's the one being read.
+printf 'Class 7a\nAnn; RARAR\n' > class.txt
+ln -s class.txt link
+expect_kept '"$PROGRAM" mark 7 - -o class.txt < class.txt'
+expect_kept '"$PROGRAM" mark 7 - -o link < class.txt'
+expect_kept '"$PROGRAM" mark 7 - -o class.txt <> class.txt'
+expect_kept '"$PROGRAM" mark 7 /dev/stdin -o class.txt < class.txt'
+expect_kept '{ read heading; "$PROGRAM" mark 7 - -o class.txt; } < class.txt'
+
+# Looking for a class in an output that's a pipe would wait forever.
+echo 'Ann; RARAR' > class.txt
+"$PROGRAM" mark 7 class.txt > printed
+mkfifo pipe
+timeout 20 "$PROGRAM" mark 7 class.txt -o pipe &
+timeout 20 cmp printed pipe
+wait $!
+cat class.txt | timeout 20 "$PROGRAM" mark 7 - -o /dev/stdout | cmp printed -
+"$PROGRAM" mark 7 - -o /dev/stdout < class.txt > saved
+cmp printed saved
