@@ -26,6 +26,7 @@
 11. An added gem is drawn as described, on the side that the hidden rule requires.
 12. Adding gems never changes the hidden rule, an older example's label or a pupil's score.
 13. If a gem can't be added, nothing is printed or saved.
+14. `mark --out` never replaces a class file that `mark` would accept.
 
 ## Other rules that a user would notice
 - A "simple" rule is any in the repertoire, so the examples leave just one standing. An easy sheet
@@ -43,8 +44,9 @@
 - `rivals` lists short rules first, and among those of one length, the ones that miss least.
 - All the gems of a puzzle have one color, which depends only on its number.
 - A page that would overflow A4 shrinks as a whole, so that gems of one size still look alike.
-- `--out` replaces a file that's already there. But `mark` refuses, with exit code 2, to save its
-  report over the FILE that it's marking.
+- `mark` refuses to replace a class file before it looks at any added gem or bad line, and looks
+  again just before it saves. The file's first line counts even if it isn't UTF-8 or has a bad rule.
+- If `mark` can't read the file that `--out` would replace, it leaves it alone and exits with 1.
 - In a class file, tabs and no-break spaces count as spaces, and those around a rule don't count
   toward its 500 characters. A line is bad if it isn't UTF-8, or has a third semicolon.
 - If a bad line can be split into its fields, its message covers each one that's wrong. A repeated

@@ -52,6 +52,12 @@ example to show to whom.
 If any line is bad, there's no report, and you're told what to correct on each. The exit code is
 then 1, as it is for a file that can't be read or has no pupils.
 
+`mark` won't save its report over a class file. It refuses if `--out` is the file that it's reading,
+by name or as standard input, or is any ordinary file whose first nonblank line has a name and five
+ticks as its first two fields. It says that a class file would be replaced, leaves the file
+untouched, and exits with 2. Other files, such as old reports, are replaced, and the other commands
+replace any file.
+
 ### How to type a rule
 A rule is what follows "a gem is accepted if", and may end with a full stop. It has up to 500
 characters in all, in any case, and may use a feature any number of times. Its conditions are:
@@ -151,6 +157,9 @@ that:
   length, going by the examples before any is added.
 - Any rule that a key or `rivals` prints can be typed back in, and means the same.
   src/formulas.tests tries all 16,132 on all 96 gems.
+- `mark --out` never replaces a class file. src/main.tests tries generated ones, and test/run.sh
+  tries pipes, links and redirected input. It can't protect one that another program saves in the
+  instant between its last look and its own save.
 - Every bad line of a class file is named, and then no report is printed or saved.
 - The rest of the report: its wording and order, "against own rule", "Right by gem", "Same wrong
   rule", and that each `Show` line takes the example that refutes the most. test/mark.py marks 32

@@ -26,6 +26,7 @@ Command is cli.Cli
 Options is cli.Cli { level as "-l --level", out as "-o --out", add as "--add GEM" }
 
 data CantAdd { description: Text, reason: Text }
+data WouldReplaceClass {}
 
 fn main() -> u8 {
   command = cli.read<Command>("gemsort") catch e { return cli.report(e) }
@@ -35,6 +36,8 @@ fn main() -> u8 {
         io.print_error("gemsort: can't add \"{gem.description}\": {gem.reason}")
         return 2
       }
+      WouldReplaceClass(_) =>
+        return cli.report(cli.invalid("gemsort", "--out would replace a class file"))
       io.Error(reason) => io.print_error("gemsort: {reason}")
       pupils.BadClass(bad) => for message in bad.messages { io.print_error("gemsort: {message}") }
     }
@@ -67,19 +70,35 @@ fn make_puzzle(number: puzzles.Number, options: Options) -> Puzzle {
 }
 
 fn mark_class(number: puzzles.Number, file: cli.FileOrDash, options: Options) -> u8 {
-  if would_replace(file, options.out) {
-    return cli.report(cli.invalid("gemsort", "--out would replace the class file"))
-  }
-
+  protect_class_file(file, options.out)
   puzzle = make_puzzle(number, options)
   class = pupils.parse_class(io.reader_or_stdin(file.path()).read_all())
-  deliver(report.text(class, puzzle), options.out)
+  text = report.text(class, puzzle)
+
+  // A class file may have been saved in the meantime, as by a `tee` that feeds this command.
+  protect_class_file(file, options.out)
+  deliver(text, options.out)
 }
 
-fn would_replace(file: cli.FileOrDash, out: cli.File?) -> Bool {
-  input = file.file() else return false
-  output = out else return false
-  io.is_same_file(input.path(), output.path())
+fn protect_class_file(file: cli.FileOrDash, out: cli.File?) {
+  if out is some(output) and would_replace_class(file, output.path()) { fail WouldReplaceClass {} }
+}
+
+fn would_replace_class(file: cli.FileOrDash, output: Path) -> Bool {
+  if file.path() is some(input) and io.is_same_file(input, output) { return true }
+
+  // A pipe or a terminal isn't replaced, and reading one could wait forever.
+  if io.stat(output)?.kind != :file { return false }
+
+  // Unlike `io.open_stdin`, this also finds a file that's been partly read or is open for writing.
+  if file.path() is none and io.is_same_file("/dev/stdin", output) { return true }
+
+  var reader = io.reader(output)
+  while reader.read_until('\n') is some(line) {
+    if not pupils.is_blank(line) { return pupils.has_name_and_ticks(line) }
+  }
+
+  false
 }
 
 fn deliver(text: Str, out: cli.File?) -> u8 {

@@ -35,7 +35,7 @@ pub fn parse_class(file: [u8]) -> List<Pupil> {
 // every repeat.
 fn parse_line(line: [u8], edit names: Set<Text>) -> Pupil? {
   text = line.utf8() else fail BadLine { corrections: ["save the file as UTF-8"] }
-  fields = text.split(';').map(field => copy unicode.trim(field))
+  fields = split_fields(text)
   if fields == [""] { return none }
 
   var corrections = List<Text>()
@@ -65,6 +65,24 @@ fn parse_line(line: [u8], edit names: Set<Text>) -> Pupil? {
 
   if corrections.is_empty() and ticks is some(five) { return Pupil { name, ticks: five, rule } }
   fail BadLine { corrections }
+}
+
+pub fn is_blank(line: [u8]) -> Bool {
+  split_fields(without_byte_order_marks(line.utf8_lossy())) == [""]
+}
+
+// Whether a line is meant as a pupil's. It may still be bad, and needn't even be UTF-8.
+pub fn has_name_and_ticks(line: [u8]) -> Bool {
+  [name, ticks, ..] = split_fields(without_byte_order_marks(line.utf8_lossy())) else return false
+  not name.is_empty() and parse_ticks(ticks) is not none
+}
+
+fn split_fields(line: Str) -> List<Text> { line.split(';').map(field => copy unicode.trim(field)) }
+
+fn without_byte_order_marks(line: Str) -> Str {
+  var rest = line
+  while rest.strip_prefix("\u{feff}") is some(after) { rest = after }
+  rest
 }
 
 fn parse_ticks(text: Str) -> Ticks? {
