@@ -343,6 +343,46 @@ test "a rule may name its facets in full, and end with a full stop" with scenari
   })
 }
 
+test "a rule with two readings is sent back for brackets, and isn't marked" with scenarios {
+  (arguments, class, line) = each(
+    ("mark 18 - --level easy", "Desk 1; RAARA; it is not a square or triangle\n", 1),
+    (
+      "mark 7 -",
+      "Desk 1; RARAR; not large or step\nDesk 2; RARAR; small and (not star or step)\n",
+      2,
+    ),
+  )
+  with_tool(() => {
+    outcome = run_command(arguments, input: class)
+    expect outcome.exit_code == 1 and outcome.stdout == "" and outcome.stderr.lines().size == 1
+    expect outcome.stderr.starts_with("gemsort: line {line}: add brackets")
+  })
+}
+
+test "“not” and “or” are marked wherever they have one reading" with scenarios {
+  with_tool(() => {
+    class = """
+      Desk 1; RAARA; not (square or triangle)
+      Desk 2; -----; (not square) or triangle
+      Desk 3; -----; triangle or not square
+      Desk 4; -----; not square or small
+
+      """
+    stdout = """
+      Puzzle 18, easy
+      Desk 1: 5/5; right rule
+      Desk 2: 0/5; refuted by R2 R5 R6 R7
+      Desk 3: 0/5; refuted by R2 R5 R6 R7
+      Desk 4: 0/5; refuted by R2 R4 R5 R6 R7 R8 R9 R10 R11
+      Right by gem: 1 1 1 1 1
+      Same wrong rule: Desk 2, Desk 3
+      Show R2 to Desk 2, Desk 3, Desk 4
+
+      """
+    expect run_command("mark 18 - --level easy", input: class) == CommandResult { stdout }
+  })
+}
+
 fn adding(descriptions: [Str]) -> Text { descriptions.map(gem => " --add '{gem}'").join("") }
 
 test "an added gem refutes a rule that fitted every example" with scenarios {
