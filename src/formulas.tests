@@ -45,6 +45,53 @@ test "“not” covers just the next condition, bracket or “not”" {
   expect parse("not not it is not round") == :opposite(:opposite(:just(:not_round)))
 }
 
+// Every way to type a condition.
+const spellings: List<(Text, Condition)> =
+  short_names + Condition.all.map(condition => ("it {condition.wording}", condition))
+
+fn asks_for_brackets(text: Str) -> Bool { corrections_for(text).starts_with("add brackets") }
+
+test "a “not” that could reach across “or” needs brackets, wherever it stands" {
+  (before, after) =
+    each(("", ""), ("NOT ", "."), ("(small) or ", " or star"), ("small and not (", ")"))
+  for (first, a) in spellings {
+    for (second, b) in spellings {
+      if a.feature != b.feature { continue }
+      expect asks_for_brackets("{before}Not {first} or {second}{after}")
+      if first.contains("not") {
+        expect asks_for_brackets("{before}{first} OR {second}{after}")
+      }
+    }
+  }
+}
+
+test "any other way to join two conditions means what it says" {
+  for (first, a) in spellings {
+    for (second, b) in spellings {
+      (x, y) = (Formula.just(a), Formula.just(b))
+      expect parse("not ({first} or {second})") == :opposite(:either(x, y))
+      expect parse("(not {first}) or {second}") == :either(:opposite(x), y)
+      expect parse("not ({first}) or {second}") == :either(:opposite(x), y)
+      expect parse("not {first} or ({second})") == :either(:opposite(x), y)
+      expect parse("not {first} or not {second}") == :either(:opposite(x), :opposite(y))
+      expect parse("not {first} and {second}") == :both(:opposite(x), y)
+      if a.feature != b.feature {
+        expect parse("not {first} or {second}") == :either(:opposite(x), y)
+      }
+
+      if a.feature != b.feature or not first.contains("not") {
+        expect parse("{first} or {second}") == :either(x, y)
+      }
+    }
+  }
+}
+
+test "only the condition just after the “or” counts, and “no” isn't “not”" {
+  expect parse("not square or small or triangle") == parse("(not square) or small or triangle")
+  expect parse("not small or square or triangle") == parse("(not small) or square or triangle")
+  expect parse("no facets or flecks") == parse("(no facets) or flecks")
+}
+
 test "an “or” inside a condition doesn't join two parts" {
   expect parse("not it has 1 or 3 flecks and small")
     == :both(:opposite(:just(:odd_flecks)), :just(:small))
