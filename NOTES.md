@@ -1,10 +1,9 @@
 # Notes
 
 ## Open questions
-- **May a teacher add one of the five test gems?** The ticket doesn't list that among its refusals,
-  but SPEC.md says that no test gem is a copy of an example, and swapping in another test gem would
-  change pupils' scores. So it's refused. A wrong rule whose only mistakes are test gems therefore
-  can't be refuted by adding a gem.
+- **Should the sheet ask for brackets with "not" too?** It lets a pupil write `not square or
+  triangle`, which `mark` refuses, and it only asks for brackets when "and" meets "or". So the
+  teacher has to find out what that pupil meant.
 
 ## Rules that must always hold
 1. Every example is on the side that the hidden rule requires.
@@ -51,6 +50,8 @@
   toward its 500 characters. A line is bad if it isn't UTF-8, or has a third semicolon.
 - If a bad line can be split into its fields, its message covers each one that's wrong. A repeated
   name makes the later line bad, and not the first.
+- `not square or not triangle` and `not square or (triangle)` need no more brackets, since what
+  follows the `or` isn't a bare condition. Of several unclear places in a rule, the first is named.
 - A rule's closing full stop may have spaces before it.
 - `--add` takes just the words that `mark` prints, in that order, so `no flecks` and `1 flecks` are
   refused. Words need some space between them, and commas need none.

@@ -70,6 +70,12 @@ Join them with `and` or `or`. Mixing the two needs brackets: `triangle or (squar
 `not` covers just the next condition, bracket or `not`. So `not small and star` is a large gem with
 star facets, and `not (small and star)` is any gem but a small one with star facets.
 
+`it is not a square or triangle` has two readings, so it needs brackets too: write
+`not (square or triangle)` or `(not square) or triangle`. A line is bad if a condition contains
+`not` or directly follows it, and next come `or` and a condition on the same feature. So
+`not star or step` is bad, and `not square or small` is fine. That's the only check for a second
+reading: `no facets or flecks` still means `(no facets) or flecks`.
+
 ## Adding an example
 When a class is stuck, or a wrong rule fits every example, hand out the sheet again with another
 gem on it. Say that a verdict for puzzle 9, easy, is `fits the examples, but wrongly rejects small
@@ -157,6 +163,8 @@ that:
   length, going by the examples before any is added.
 - Any rule that a key or `rivals` prints can be typed back in, and means the same.
   src/formulas.tests tries all 16,132 on all 96 gems.
+- A `not` that could reach across `or` to the same feature is refused, and other rules keep their
+  meanings. src/formulas.tests tries every pair of conditions.
 - `mark --out` never replaces a class file. src/main.tests tries generated ones, and test/run.sh
   tries pipes, links and redirected input. It can't protect one that another program saves in the
   instant between its last look and its own save.

@@ -118,8 +118,30 @@ fn Parser.read_part(edit self) -> Formula {
 fn Parser.read_condition(edit self) -> Condition {
   rest = @words[@at..]
   if rest.is_empty() { fail mistyped("add a condition at the end of the rule") }
-  phrase = phrases.first_where(phrase => rest.first_items(phrase.words.size) == phrase.words)
+  phrase = phrase_starting(rest)
     else fail mistyped("write a whole condition at the start of \"{rest.join(" ")}\"")
+  if @unclear_negation(phrase) is some(words) {
+    fail mistyped(
+      "add brackets to \"{words}\", as in \"not (square or triangle)\" or \"(not square) or triangle\""
+    )
+  }
+
   @at += phrase.words.size
   phrase.condition
+}
+
+// In everyday English, "not square or triangle" may mean neither of them. Returns the words that
+// have two readings, if the phrase that's about to be read is the first half of such a pair.
+fn Parser.unclear_negation(self, phrase: Phrase) -> Text? {
+  start = if @words.get(@at - 1) == "not" { @at - 1 } else { @at }
+  end = @at + phrase.words.size
+  if not @words[start..end].has("not") or @words.get(end) != "or" { return none }
+
+  next = try phrase_starting(@words[end + 1..])
+  if next.condition.feature != phrase.condition.feature { return none }
+  @words[start..end + 1 + next.words.size].join(" ")
+}
+
+fn phrase_starting(words: [Text]) -> read Phrase? {
+  phrases.first_where(phrase => words.first_items(phrase.words.size) == phrase.words)
 }

@@ -69,7 +69,6 @@ test "any other way to join two conditions means what it says" {
   for (first, a) in spellings {
     for (second, b) in spellings {
       (x, y) = (Formula.just(a), Formula.just(b))
-      expect parse("not ({first} or {second})") == :opposite(:either(x, y))
       expect parse("(not {first}) or {second}") == :either(:opposite(x), y)
       expect parse("not ({first}) or {second}") == :either(:opposite(x), y)
       expect parse("not {first} or ({second})") == :either(:opposite(x), y)
@@ -81,9 +80,18 @@ test "any other way to join two conditions means what it says" {
 
       if a.feature != b.feature or not first.contains("not") {
         expect parse("{first} or {second}") == :either(x, y)
+        expect parse("not ({first} or {second})") == :opposite(:either(x, y))
       }
     }
   }
+}
+
+test "the request for brackets quotes the unclear words, and shows both ways" {
+  how = `as in "not (square or triangle)" or "(not square) or triangle"`
+  expect corrections_for("small and (not star or step facets)")
+    == `add brackets to "not star or step facets", ` + how
+  expect corrections_for("it is not a square or triangle or small")
+    == `add brackets to "it is not a square or triangle", ` + how
 }
 
 test "only the condition just after the “or” counts, and “no” isn't “not”" {
@@ -151,7 +159,7 @@ fn written_out(formula: Formula) -> Text {
     :just(condition) => "it {condition.wording}"
     :opposite(a) => "not {written_out(a)}"
     :both(a, b) => "({written_out(a)} and {written_out(b)})"
-    :either(a, b) => "({written_out(a)} or {written_out(b)})"
+    :either(a, b) => "(({written_out(a)}) or {written_out(b)})"
   }
 }
 

@@ -75,6 +75,34 @@ def random_rule(conditions, depth):
     return "(" + f" {form} ".join(parts) + ")", join(*sets)
 
 
+def group_by_feature(conditions):
+    return [
+        [words for words, gems in conditions if any(having(value) <= gems for value in values)]
+        for values in FEATURES.values()
+    ]
+
+
+def clarify(words, by_feature):
+    """Brackets each condition that has or follows "not", before "or" and one on its feature."""
+    for group in by_feature:
+        negated = [f"not {each}" for each in group] + [each for each in group if " not " in each]
+        words = re.sub(f"({'|'.join(negated)})(?= or ({'|'.join(group)}))", r"(\1)", words)
+    return words
+
+
+def check_refusals(rules, by_feature):
+    """Just the rules that need clarifying are refused."""
+    file = "".join(f"Desk {desk}; -----; {words}\n" for desk, words in enumerate(rules))
+    arguments = [os.environ["PROGRAM"], "mark", "7", "-"]
+    outcome = subprocess.run(arguments, input=file, encoding="utf-8", capture_output=True)
+    assert outcome.returncode == 1 and outcome.stdout == ""
+    assert [message.split(' to "')[0] for message in outcome.stderr.splitlines()] == [
+        f"gemsort: line {line}: add brackets"
+        for line, words in enumerate(rules, 1)
+        if clarify(words, by_feature) != words
+    ]
+
+
 def near_miss(rule, gems):
     """Makes an exception of each of the gems."""
     words, accepted = rule
@@ -112,10 +140,14 @@ def main():
     random.seed(1)
     rivals = [line.split(":")[0] for line in run("rivals", 0, "hard").splitlines()]
     conditions = SHORT + [(words, read_rule(words)) for words in rivals[:36]]
+    by_feature = group_by_feature(conditions)
+    drawn = [random_rule(conditions, 3)[0] for _ in range(5000)]
+    check_refusals([words for words in drawn if len(words) <= 500], by_feature)
 
     def mixed(hidden):
         close = near_miss(hidden, random.sample(IN_GUIDE_ORDER, random.randrange(5)))
-        return random.choice([("", None), close, random_rule(conditions, 3)])
+        words, gems = random_rule(conditions, 3)
+        return random.choice([("", None), close, (clarify(words, by_feature), gems)])
 
     for number, level in itertools.product(range(5), ["easy", "medium", "hard"]):
         check_class(number, level, 5**number, mixed)
