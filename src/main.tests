@@ -211,6 +211,36 @@ test "a class with a bad line or no pupils gets no report" with scenarios {
   })
 }
 
+test "a repeated name isn't hidden by its spacing or a byte order mark" with scenarios {
+  class = each(
+    "Desk 1; RARAR\nDesk\t1; RRRRR\n",
+    "Desk\u{a0}1; RARAR\nDesk 1; RRRRR\n",
+    "\u{feff}Ann; RARAR\n\u{feff}Ann; RRRRR\n",
+    "\u{feff}Desk 1; RARAR\n\u{feff}Desk\u{a0}\t1; RRRRR\n",
+  )
+  with_tool(() => {
+    outcome = run_command("mark 7 -", input: class)
+    expect outcome.exit_code == 1 and outcome.stdout == ""
+    expect outcome.stderr.starts_with("gemsort: line 2: change the name")
+  })
+}
+
+test "joined files are marked, and different names are printed as typed" with scenarios {
+  with_tool(() => {
+    class = "\u{feff}Desk 1; RARAR\n\u{feff}\r\n\u{feff}Desk1; RRRRR\ndesk  1; RARRR; small\n"
+    stdout = """
+      Puzzle 7, medium
+      Desk 1: 5/5; no rule
+      Desk1: 3/5; no rule
+      desk  1: 4/5; refuted by A2 A3 A6 A7
+      Right by gem: 3 2 3 1 3
+      Show A2 to desk  1
+
+      """
+    expect run_command("mark 7 -", input: class) == CommandResult { stdout }
+  })
+}
+
 test "a class file that can't be read is reported" with scenarios {
   with_tool(() => {
     expect run_command("mark 7 class.txt")
