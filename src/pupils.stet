@@ -12,6 +12,8 @@ pub data BadClass { messages: List<Text> }
 type BadLine { corrections: List<Text> }
 
 pub fn parse_class(file: [u8]) -> List<Pupil> {
+  claim if succeeds { result.all_distinct(pupil => name_key(pupil.name)) }
+
   var pupils = List<Pupil>(), names = Set<Text>(), messages = List<Text>()
   lines = (file.strip_prefix("\u{feff}") else file).split('\n').list()
   for at, line in lines {
@@ -65,6 +67,20 @@ fn parse_line(line: [u8], edit names: Set<Text>) -> Pupil? {
 
   if corrections.is_empty() and ticks is some(five) { return Pupil { name, ticks: five, rule } }
   fail BadLine { corrections }
+}
+
+// Two names are the same if their keys are. Unicode's no-break space comes in three widths.
+fn name_key(name: Str) -> Text {
+  var key = ""
+  for letter in name.chars {
+    if letter is not ' ' | '\t' | '\u{a0}' | '\u{2007}' | '\u{202f}' {
+      key.push_char(letter)
+    } else if not key.ends_with(" ") {
+      key.push(' ')
+    }
+  }
+
+  key
 }
 
 pub fn is_blank(line: [u8]) -> Bool {

@@ -16,6 +16,54 @@ test "blank lines, spaces, a byte order mark and Windows line ends are ignored" 
   ]
 }
 
+table Space | text: Str {
+  plain     | " "
+  tab       | "\t"
+  no_break  | "\u{a0}"
+  figure    | "\u{2007}"
+  narrow    | "\u{202f}"
+}
+
+table Person      | first: Str   | last: Str {
+  desk            | "Desk"       | "1"
+  lower_case      | "desk"       | "1"
+  split_elsewhere | "Des"        | "k1"
+  comma           | "Desk,"      | "1"
+  joined_accent   | "Zo\u{e9}"   | "Lee"
+  separate_accent | "Zoe\u{301}" | "Lee"
+}
+
+type Gap = List<Space> where it.size > 0
+type MarkCount = Int where 0 <= it <= 3
+data Entry { byte_order_marks: MarkCount, person: Person, gap: Gap }
+
+fn Entry.name(self) -> Text {
+  "{@person.first}{@gap.map(space => space.text).join("")}{@person.last}"
+}
+
+test "a line is a repeat just when its pupil was listed before" (entries: List<Entry>) {
+  var file = "", repeats = List<Text>()
+  for at, entry in entries {
+    start = "\u{feff}".repeat(entry.byte_order_marks)
+    file.add("{start}{entry.name()}; RARAR\n{start}\r\n")
+    if entries[..at].any(earlier => earlier.person == entry.person) {
+      repeats.push(
+        "line {2 * at + 1}: change the name \"{entry.name()}\", which an earlier pupil has"
+      )
+    }
+  }
+
+  if not repeats.is_empty() {
+    expect messages_for(file) == repeats
+  } else if not entries.is_empty() {
+    expect parse_class(file).map(pupil => copy pupil.name) == entries.map(entry => entry.name())
+  }
+}
+
+test "other kinds of space in a name are compared as typed" {
+  expect parse_class("Desk 1; RARAR\nDesk\u{2003}1; RARAR\nDesk\u{3000}1; RARAR").size == 3
+}
+
 test "spaces around a rule don't count toward its length" {
   rule = "not ".repeat(124) + "star"
   expect parse_class("Sam; AAAAA;  {rule}  \r\n").size == 1
