@@ -26,6 +26,7 @@
 12. Adding gems never changes the hidden rule, an older example's label or a pupil's score.
 13. If a gem can't be added, nothing is printed or saved.
 14. `mark --out` never replaces a class file that `mark` would accept.
+15. No report has the same name twice, compared as README.md says.
 
 ## Other rules that a user would notice
 - A "simple" rule is any in the repertoire, so the examples leave just one standing. An easy sheet
@@ -48,6 +49,7 @@
 - If `mark` can't read the file that `--out` would replace, it leaves it alone and exits with 1.
 - In a class file, tabs and no-break spaces count as spaces, and those around a rule don't count
   toward its 500 characters. A line is bad if it isn't UTF-8, or has a third semicolon.
+- A name's no-break spaces are U+00A0, the narrow one (U+202F) and the figure space (U+2007).
 - If a bad line can be split into its fields, its message covers each one that's wrong. A repeated
   name makes the later line bad, and not the first.
 - `not square or not triangle` and `not square or (triangle)` need no more brackets, since what

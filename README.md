@@ -52,6 +52,10 @@ example to show to whom.
 If any line is bad, there's no report, and you're told what to correct on each. The exit code is
 then 1, as it is for a file that can't be read or has no pupils.
 
+In comparing names, any run of spaces, tabs and no-break spaces counts as one space. Byte order
+marks are dropped from the start of any line, even a blank one, so you can join files. Otherwise
+names are compared and printed as typed, accents and commas included.
+
 `mark` won't save its report over a class file. It refuses if `--out` is the file that it's reading,
 by name or as standard input, or is any ordinary file whose first nonblank line has a name and five
 ticks as its first two fields. It says that a class file would be replaced, leaves the file
@@ -118,7 +122,9 @@ For every gem that a teacher asks to add (`Puzzle.add`):
 - The hidden rule and the test gems don't change, so no pupil's score does. The key keeps its five
   wrong guesses, in the same order.
 
-For every class (src/marks.stet and src/lesson.stet):
+For every class (src/pupils.stet, src/marks.stet and src/lesson.stet):
+- A class file that's accepted has no two pupils whose names count as the same. Which names those
+  are, and that the report lists each pupil once, are only tested.
 - A pupil's score is the number of their ticks that are right.
 - A rule is called right exactly when it sorts all 96 gems as the hidden rule does.
 - Every gem in a verdict is one that the rule sorts wrongly. "Refuted by" lists every example that

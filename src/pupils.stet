@@ -15,8 +15,10 @@ pub fn parse_class(file: [u8]) -> List<Pupil> {
   claim if succeeds { result.all_distinct(pupil => name_key(pupil.name)) }
 
   var pupils = List<Pupil>(), names = Set<Text>(), messages = List<Text>()
-  lines = (file.strip_prefix("\u{feff}") else file).split('\n').list()
-  for at, line in lines {
+  for at, line in file.split('\n').list() {
+    invariant pupils.all_distinct(pupil => name_key(pupil.name))
+    invariant every pupil in pupils { names.has(name_key(pupil.name)) }
+
     pupil = parse_line(line, edit names) catch e {
       messages.push("line {at + 1}: {e.corrections.join("; ")}")
       continue
@@ -33,9 +35,14 @@ pub fn parse_class(file: [u8]) -> List<Pupil> {
   pupils
 }
 
-// Returns none for a blank line. A bad line's name is added to `names` too, so that one run finds
-// every repeat.
+// Returns none for a blank line. `names` has the key of each name so far, even a bad line's, so
+// that one run finds every repeat.
 fn parse_line(line: [u8], edit names: Set<Text>) -> Pupil? {
+  claim every key in old names { names.has(key) }
+  claim if succeeds and result is some(pupil) {
+    names.has(name_key(pupil.name)) and not (old names).has(name_key(pupil.name))
+  }
+
   text = line.utf8() else fail BadLine { corrections: ["save the file as UTF-8"] }
   fields = split_fields(text)
   if fields == [""] { return none }
@@ -44,7 +51,7 @@ fn parse_line(line: [u8], edit names: Set<Text>) -> Pupil? {
   name = fields[0]
   if name.is_empty() {
     corrections.push("give the pupil a name")
-  } else if not names.add(name) {
+  } else if not names.add(name_key(name)) {
     corrections.push("change the name \"{name}\", which an earlier pupil has")
   }
 
@@ -83,22 +90,19 @@ fn name_key(name: Str) -> Text {
   key
 }
 
-pub fn is_blank(line: [u8]) -> Bool {
-  split_fields(without_byte_order_marks(line.utf8_lossy())) == [""]
-}
+pub fn is_blank(line: [u8]) -> Bool { split_fields(line.utf8_lossy()) == [""] }
 
 // Whether a line is meant as a pupil's. It may still be bad, and needn't even be UTF-8.
 pub fn has_name_and_ticks(line: [u8]) -> Bool {
-  [name, ticks, ..] = split_fields(without_byte_order_marks(line.utf8_lossy())) else return false
+  [name, ticks, ..] = split_fields(line.utf8_lossy()) else return false
   not name.is_empty() and parse_ticks(ticks) is not none
 }
 
-fn split_fields(line: Str) -> List<Text> { line.split(';').map(field => copy unicode.trim(field)) }
-
-fn without_byte_order_marks(line: Str) -> Str {
+// Joining files can leave any number of byte order marks at the start of any line.
+fn split_fields(line: Str) -> List<Text> {
   var rest = line
   while rest.strip_prefix("\u{feff}") is some(after) { rest = after }
-  rest
+  rest.split(';').map(field => copy unicode.trim(field))
 }
 
 fn parse_ticks(text: Str) -> Ticks? {
