@@ -1,3 +1,4 @@
+import ./formulas
 import ./rules
 
 test "the sheet shows the guide, the examples and the test gems, but not the rule" {
@@ -23,4 +24,12 @@ test "the sheet says that a gem may meet both parts of an “or”, since the ex
   expect not puzzle.examples.any(example => meets_both.accepts(example.gem))
   expect meets_both.accepts(puzzle.tests[4])
   expect svg(puzzle).contains("“Or” includes “both”")
+}
+
+const bracket_request =
+  "If you use both “and” and “or”, put brackets around the two parts that go together."
+
+test "the sheet asks for brackets, since a rule may have two readings without them" {
+  expect formulas.parse("2 flecks and large or not step") fails formulas.Mistyped { .. }
+  expect svg(Puzzle(12, :hard)).contains(bracket_request)
 }
