@@ -10,15 +10,16 @@ const writing_height = 34
 const instructions: List<Text> = [
   "A jeweler sorted these gems by a secret rule. It has one, two or three parts, joined by “and” or “or”.",
   "Each part is about a different feature below, and may allow several of its kinds. “Or” includes “both”.",
+  "If you use both “and” and “or”, put brackets around the two parts that go together.",
   "Tip: find two gems, one in each tray, that differ in just one way. That feature must matter.",
 ]
 
 pub fn svg(puzzle: Puzzle) -> Text {
   var page = Page("Guess the Sorting Rule", puzzle)
   for at, words in instructions { page.write(:body, left, 92 + at * 19, words) }
-  draw_feature_guide(edit page, 161)
+  draw_feature_guide(edit page, 180)
 
-  trays_end = draw_trays(edit page, puzzle, 283)
+  trays_end = draw_trays(edit page, puzzle, 302)
   tests_end = draw_tests(edit page, puzzle.tests, trays_end + 32)
   notebook_end = draw_notebook(edit page, tests_end + 32)
   page.svg(notebook_end)
