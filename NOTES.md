@@ -31,8 +31,9 @@
 ## Other rules that a user would notice
 - A "simple" rule is any in the repertoire, so the examples leave just one standing. An easy sheet
   has to rule out every small exception, and has 26 to 33 examples, where a hard one has 10 to 17.
-- A wrong guess is "likelier" the more examples it fits and the plainer its conditions are. The key
-  takes the best two with one feature, the best two with two, and the best one with three.
+- The key ranks wrong guesses of each length by the percentage of accepted examples that they miss,
+  plus that of rejected ones, each rounded down, plus 0 to 30 for how odd each condition is. The
+  lowest sum wins, even over a plainer guess that fits more examples. README.md has the details.
   They're chosen before any gem is added, and each keeps the example that's drawn beside it.
 - A hidden rule uses only plain conditions, and puts at least 12 of the 96 gems on each side. Odd
   ones, such as "has 0 or 3 flecks", appear only in competing rules.

@@ -18,6 +18,21 @@ Gems vary in outline (round, teardrop, square, triangle), size (small, large), f
 step) and flecks (0 to 3). The repertoire has 16,132 rules: all that join up to three conditions on
 different features by "and" and "or", such as "it is large and (it is round or it has no flecks)".
 
+## How the key's guesses are ranked
+Each wrong rule gets points, and the fewer it has, the likelier it is. They're the sum of:
+- the percentage of the accepted examples that it gets wrong, rounded down
+- the percentage of the rejected examples that it gets wrong, rounded down
+- 0, 10, 20 or 30 for each of its conditions, from a plain one such as "is small" to an odd one such
+  as "has 0 or 3 flecks". That's ten times its `oddness` in src/conditions.stet.
+
+The key shows the best two with one feature, the best two with two, and the best one with three,
+going by the examples before any is added. A tie goes to the rule that's earlier in the repertoire.
+
+The two trays count equally, whatever their sizes, so the key may leave out a guess that's plainer
+and fits more examples. `key 165` shows "it has no star facets", which misses six of the ten
+rejected gems (60 + 10 points), and not "it has step facets", which misses four of the five accepted
+ones (80 points).
+
 ## Marking a class
 Type a line `NAME; TICKS; RULE` for each pupil, in a UTF-8 file. Names must all be different. The
 ticks are five of `A` (accepted), `R` (rejected) or `-` (blank), for Gems 1 to 5. The rule may be
@@ -165,8 +180,7 @@ that:
   examples and the test gems of 159 puzzles.
 - The order of the gems gives away neither the answers nor the pairs.
 - Most examples are in a pair that differs in one way.
-- The five wrong guesses are all different, and none keeps out a closer and plainer one of its
-  length, going by the examples before any is added.
+- The five wrong guesses are all different, and are ranked as described above.
 - Any rule that a key or `rivals` prints can be typed back in, and means the same.
   src/formulas.tests tries all 16,132 on all 96 gems.
 - A `not` that could reach across `or` to the same feature is refused, and other rules keep their

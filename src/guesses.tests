@@ -59,3 +59,28 @@ test "no guess is passed over for one of its length that's worse in some way and
     }
   }
 }
+
+test "puzzle 165 passes over a guess that fits more examples, but few accepted ones" {
+  puzzle = Puzzle(165, :medium)
+  expect (puzzle.side(true).size, puzzle.side(false).size) == (5, 10)
+  expect flaws(:just(:not_star), puzzle.examples) == [0, 6, 1]
+  expect flaws(:just(:step), puzzle.examples) == [4, 0, 0]
+  expect puzzle.wrong_guesses[..2].map(guess => guess.rule)
+    == [:just(:two_flecks), :just(:not_star)]
+}
+
+test "the guesses are those with the fewest points, as README.md counts them" {
+  puzzle = Puzzle(each(160..170), each(Level.all))
+  (accepted, rejected) = (puzzle.side(true).size, puzzle.side(false).size)
+  var scored = rules.repertoire().filter(rule => rule != puzzle.rule).map(rule => {
+    counts = flaws(rule, puzzle.examples)
+    (rule, 100 * counts[0] / accepted + 100 * counts[1] / rejected + 10 * counts[2])
+  })
+
+  for at, length in [1, 1, 2, 2, 3] {
+    guess = puzzle.wrong_guesses[at].rule
+    rivals = scored.filter(entry => entry.0.conditions().size == length)
+    expect rivals.min_by(entry => entry.1) is some((best, _)) and best == guess
+    scored.retain(entry => entry.0 != guess)
+  }
+}
