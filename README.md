@@ -9,10 +9,10 @@ accepted and rejected. Pupils work it out from the examples, and then sort five 
     tmp/gemsort rivals 7 | head             # each competing rule, and the examples against it
     tmp/gemsort sheet 12 --level hard > tmp/hard.svg
 
-Any whole number from 0 up names a puzzle. `--level` is `easy`, `medium` (the default) or `hard`,
-for a rule with one, two or three features. Use the same number and level for a sheet and its key:
-both are printed at the top of each. The exit code is 2 for a wrong command line, and 1 if the
-output can't be saved. The pages are A4. To print on US Letter, choose "fit to page".
+Any whole number from 0 to 9223372036854775807 names a puzzle. `--level` is `easy`, `medium` (the
+default) or `hard`, for a rule with one, two or three features. Use the same number and level for a
+sheet and its key: both are printed at the top of each. The exit code is 2 for a wrong command line,
+and 1 if the output can't be saved. The pages are A4. To print on US Letter, choose "fit to page".
 
 Gems vary in outline (round, teardrop, square, triangle), size (small, large), facets (none, star,
 step) and flecks (0 to 3). The repertoire has 16,132 rules: all that join up to three conditions on
