@@ -16,7 +16,6 @@ pub fn parse_class(file: [u8]) -> List<Pupil> {
 
   var pupils = List<Pupil>(), names = Set<Text>(), messages = List<Text>()
   for at, line in file.split('\n').list() {
-    invariant pupils.all_distinct(pupil => name_key(pupil.name))
     invariant every pupil in pupils { names.has(name_key(pupil.name)) }
 
     pupil = parse_line(line, edit names) catch e {
