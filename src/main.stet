@@ -1,5 +1,6 @@
 import cli
 import io
+import ./class_guard
 import ./gems { Gem }
 import ./key
 import ./pupils
@@ -26,27 +27,28 @@ Command is cli.Cli
 Options is cli.Cli { level as "-l --level", out as "-o --out", add as "--add GEM" }
 
 data CantAdd { description: Text, reason: Text }
-data WouldReplaceClass {}
 
 fn main() -> u8 {
   command = cli.read<Command>("gemsort") catch e { return cli.report(e) }
   run(command) catch e {
-    match e {
-      CantAdd(gem) => {
-        io.print_error("gemsort: can't add \"{gem.description}\": {gem.reason}")
-        return 2
-      }
-      WouldReplaceClass(_) =>
-        return cli.report(cli.invalid("gemsort", "--out would replace a class file"))
-      io.Error(reason) => io.print_error("gemsort: {reason}")
-      pupils.BadClass(bad) => for message in bad.messages { io.print_error("gemsort: {message}") }
+    return match e {
+      CantAdd(gem) => complain(2, ["can't add \"{gem.description}\": {gem.reason}"])
+      class_guard.WouldReplaceClass(_) =>
+        cli.report(cli.invalid("gemsort", "--out would replace a class file"))
+      io.Error(reason) => complain(1, ["{reason}"])
+      pupils.BadClass(bad) => complain(1, bad.messages)
     }
-
-    1
   }
+
+  0
 }
 
-fn run(command: Command) -> u8 {
+fn complain(exit_code: u8, messages: [Text]) -> u8 {
+  for message in messages { io.print_error("gemsort: {message}") }
+  exit_code
+}
+
+fn run(command: Command) {
   match command {
     :sheet(number, options) => deliver(sheet.svg(make_puzzle(number, options)), options.out)
     :key(number, options) => deliver(key.svg(make_puzzle(number, options)), options.out)
@@ -69,39 +71,15 @@ fn make_puzzle(number: puzzles.Number, options: Options) -> Puzzle {
   puzzle
 }
 
-fn mark_class(number: puzzles.Number, file: cli.FileOrDash, options: Options) -> u8 {
-  protect_class_file(file, options.out)
+fn mark_class(number: puzzles.Number, file: cli.FileOrDash, options: Options) {
+  class_guard.check(file, options.out)
   puzzle = make_puzzle(number, options)
   class = pupils.parse_class(io.reader_or_stdin(file.path()).read_all())
   text = report.text(class, puzzle)
 
   // A class file may have been saved in the meantime, as by a `tee` that feeds this command.
-  protect_class_file(file, options.out)
+  class_guard.check(file, options.out)
   deliver(text, options.out)
 }
 
-fn protect_class_file(file: cli.FileOrDash, out: cli.File?) {
-  if out is some(output) and would_replace_class(file, output.path()) { fail WouldReplaceClass {} }
-}
-
-fn would_replace_class(file: cli.FileOrDash, output: Path) -> Bool {
-  if file.path() is some(input) and io.is_same_file(input, output) { return true }
-
-  // A pipe or a terminal isn't replaced, and reading one could wait forever.
-  if io.stat(output)?.kind != :file { return false }
-
-  // Unlike `io.open_stdin`, this also finds a file that's been partly read or is open for writing.
-  if file.path() is none and io.is_same_file("/dev/stdin", output) { return true }
-
-  var reader = io.reader(output)
-  while reader.read_until('\n') is some(line) {
-    if not pupils.is_blank(line) { return pupils.has_name_and_ticks(line) }
-  }
-
-  false
-}
-
-fn deliver(text: Str, out: cli.File?) -> u8 {
-  io.save_or_print(out?.path(), add => add(text)) catch e { return io.report(1, "gemsort: {e}") }
-  0
-}
+fn deliver(text: Str, out: cli.File?) { io.save_or_print(out?.path(), add => add(text)) }

@@ -34,6 +34,16 @@ pub fn parse_class(file: [u8]) -> List<Pupil> {
   pupils
 }
 
+pub type LineKind = blank | pupil | other
+
+// A line with a name and five ticks is meant as a pupil's. It may still be bad, and needn't even be
+// UTF-8.
+pub fn line_kind(line: [u8]) -> LineKind {
+  fields = split_fields(line.utf8_lossy()) else return :blank
+  [name, ticks, ..] = fields else return :other
+  if name.is_empty() or parse_ticks(ticks) is none { :other } else { :pupil }
+}
+
 // Returns none for a blank line. `names` has the key of each name so far, even a bad line's, so
 // that one run finds every repeat.
 fn parse_line(line: [u8], edit names: Set<Text>) -> Pupil? {
@@ -43,8 +53,7 @@ fn parse_line(line: [u8], edit names: Set<Text>) -> Pupil? {
   }
 
   text = line.utf8() else fail BadLine { corrections: ["save the file as UTF-8"] }
-  fields = split_fields(text)
-  if fields == [""] { return none }
+  fields = try split_fields(text)
 
   var corrections = List<Text>()
   name = fields[0]
@@ -89,19 +98,13 @@ fn name_key(name: Str) -> Text {
   key
 }
 
-pub fn is_blank(line: [u8]) -> Bool { split_fields(line.utf8_lossy()) == [""] }
-
-// Whether a line is meant as a pupil's. It may still be bad, and needn't even be UTF-8.
-pub fn has_name_and_ticks(line: [u8]) -> Bool {
-  [name, ticks, ..] = split_fields(line.utf8_lossy()) else return false
-  not name.is_empty() and parse_ticks(ticks) is not none
-}
-
-// Joining files can leave any number of byte order marks at the start of any line.
-fn split_fields(line: Str) -> List<Text> {
+// Returns none for a blank line. Joining files can leave any number of byte order marks at the
+// start of any line.
+fn split_fields(line: Str) -> List<Text>? {
   var rest = line
   while rest.strip_prefix("\u{feff}") is some(after) { rest = after }
-  rest.split(';').map(field => copy unicode.trim(field))
+  fields = rest.split(';').map(field => copy unicode.trim(field))
+  if fields == [""] { none } else { fields }
 }
 
 fn parse_ticks(text: Str) -> Ticks? {
