@@ -54,34 +54,53 @@ fn parse_line(line: [u8], edit names: Set<Text>) -> Pupil? {
 
   text = line.utf8() else fail BadLine { corrections: ["save the file as UTF-8"] }
   fields = try split_fields(text)
+  is_repeat = not names.add(name_key(fields[0]))
+  parse_pupil(fields, is_repeat)
+}
 
-  var corrections = List<Text>()
+// Each field is checked even if an earlier one is wrong, so that one message covers them all.
+fn parse_pupil(fields: [Text], is_repeat: Bool) -> Pupil {
+  claim if succeeds { result.name == fields[0] and not is_repeat }
+
   name = fields[0]
-  if name.is_empty() {
-    corrections.push("give the pupil a name")
-  } else if not names.add(name_key(name)) {
-    corrections.push("change the name \"{name}\", which an earlier pupil has")
-  }
-
-  if fields.size is not 2..=3 {
+  var corrections = name_corrections(name, is_repeat)
+  if fields.size is 2..=3 {
+    ticks = read_ticks(fields[1], edit corrections)
+    rule = read_rule(fields.get(2), edit corrections)
+    if corrections.is_empty() and ticks is some(five) { return Pupil { name, ticks: five, rule } }
+  } else {
     corrections.push("write \"NAME; TICKS; RULE\", with just those semicolons")
-    fail BadLine { corrections }
   }
 
-  ticks = parse_ticks(fields[1])
-  if ticks is none {
-    corrections.push("write five ticks, each A, R or -, for \"{fields[1]}\"")
-  }
-
-  var rule: Formula? = none
-  if fields.get(2) is some(written) and not written.is_empty() {
-    rule = formulas.parse(written) catch e {
-      fail BadLine { corrections: corrections + e.corrections }
-    }
-  }
-
-  if corrections.is_empty() and ticks is some(five) { return Pupil { name, ticks: five, rule } }
   fail BadLine { corrections }
+}
+
+fn name_corrections(name: Str, is_repeat: Bool) -> List<Text> {
+  if name.is_empty() { return ["give the pupil a name"] }
+  if is_repeat {
+    return ["change the name \"{name}\", which an earlier pupil has"]
+  }
+
+  []
+}
+
+fn read_ticks(field: Str, edit corrections: List<Text>) -> Ticks? {
+  ticks = parse_ticks(field)
+  if ticks is none {
+    corrections.push("write five ticks, each A, R or -, for \"{field}\"")
+  }
+
+  ticks
+}
+
+// Returns none if the rule is left off or mistyped.
+fn read_rule(field: Str?, edit corrections: List<Text>) -> Formula? {
+  written = try field
+  if written.is_empty() { return none }
+  formulas.parse(written) catch e {
+    corrections.extend(e.corrections)
+    return none
+  }
 }
 
 // Two names are the same if their keys are. Unicode's no-break space comes in three widths.
