@@ -106,40 +106,46 @@ fn Parser.read_chain(edit self) -> Formula {
   }
 }
 
-fn Parser.read_part(edit self) -> Formula {
-  if @eat("not") { return :opposite(@read_part()) }
-  if not @eat("(") { return :just(@read_condition()) }
+fn Parser.read_part(edit self, follows_not: Bool = false) -> Formula {
+  if @eat("not") { return :opposite(@read_part(follows_not: true)) }
+  if @eat("(") {
+    inside = @read_chain()
+    if not @eat(")") { fail mistyped("match each \"(\" with a closing bracket") }
+    return inside
+  }
 
-  inside = @read_chain()
-  if not @eat(")") { fail mistyped("match each \"(\" with a closing bracket") }
-  inside
+  // In everyday English, "not square or triangle" may mean neither of them, and so may "it is not a
+  // square or triangle".
+  phrase = @read_phrase()
+  if (follows_not or phrase.words.has("not")) and @alternative_to(phrase) is some(alternative) {
+    fail needs_brackets(follows_not, phrase, alternative)
+  }
+
+  :just(phrase.condition)
 }
 
-fn Parser.read_condition(edit self) -> Condition {
+fn Parser.read_phrase(edit self) -> read Phrase {
   rest = @words[@at..]
   if rest.is_empty() { fail mistyped("add a condition at the end of the rule") }
   phrase = phrase_starting(rest)
     else fail mistyped("write a whole condition at the start of \"{rest.join(" ")}\"")
-  if @unclear_negation(phrase) is some(words) {
-    fail mistyped(
-      "add brackets to \"{words}\", as in \"not (square or triangle)\" or \"(not square) or triangle\""
-    )
-  }
-
   @at += phrase.words.size
-  phrase.condition
+  phrase
 }
 
-// In everyday English, "not square or triangle" may mean neither of them. Returns the words that
-// have two readings, if the phrase that's about to be read is the first half of such a pair.
-fn Parser.unclear_negation(self, phrase: Phrase) -> Text? {
-  start = if @words.get(@at - 1) == "not" { @at - 1 } else { @at }
-  end = @at + phrase.words.size
-  if not @words[start..end].has("not") or @words.get(end) != "or" { return none }
+// If the next words are "or" and a phrase about the same feature, returns that phrase.
+fn Parser.alternative_to(self, phrase: Phrase) -> read Phrase? {
+  if @words.get(@at) != "or" { return none }
+  next = try phrase_starting(@words[@at + 1..])
+  if next.condition.feature == phrase.condition.feature { next } else { none }
+}
 
-  next = try phrase_starting(@words[end + 1..])
-  if next.condition.feature != phrase.condition.feature { return none }
-  @words[start..end + 1 + next.words.size].join(" ")
+fn needs_brackets(follows_not: Bool, first: Phrase, second: Phrase) -> Mistyped {
+  pair = "{first.words.join(" ")} or {second.words.join(" ")}"
+  unclear = if follows_not { "not {pair}" } else { pair }
+  mistyped(
+    "add brackets to \"{unclear}\", as in \"not (square or triangle)\" or \"(not square) or triangle\""
+  )
 }
 
 fn phrase_starting(words: [Text]) -> read Phrase? {
