@@ -58,7 +58,7 @@ fn draw_answers(edit page: Page, puzzle: Puzzle, top: Int) -> Int {
     x = left + at * 154
     is_accepted = puzzle.rule.accepts(gem)
     page.box(paper.side_tint(is_accepted), x, top + 12, 144, 138)
-    page.gem(gem, x + 72, top + 64, "Gem {at + 1}")
+    page.gem(gem, x + 72, top + 64, puzzles.test_label(at))
     page.write(:label, x + 72, top + 138, paper.side_name(is_accepted))
   }
 
@@ -90,7 +90,7 @@ fn refutation(puzzle: Puzzle, guess: WrongGuess) -> List<Text> {
   label = puzzle.label(guess.counterexample.gem)
   var missed = List<Text>()
   for at, gem in puzzle.tests {
-    if guess.rule.accepts(gem) != puzzle.rule.accepts(gem) { missed.push("Gem {at + 1}") }
+    if guess.rule.accepts(gem) != puzzle.rule.accepts(gem) { missed.push(puzzles.test_label(at)) }
   }
 
   [

@@ -115,7 +115,7 @@ pub fn Puzzle.add(edit self, gem: Gem) {
   }
 
   if @tests.find(gem) is some(at) {
-    fail Refusal { reason: "it's Gem {at + 1}, which pupils have to sort for themselves" }
+    fail Refusal { reason: "it's {test_label(at)}, which pupils have to sort for themselves" }
   }
 
   if @added.has(gem) { fail Refusal { reason: "it's given twice" } }
@@ -155,6 +155,9 @@ pub fn Puzzle.label(self, gem: Gem) -> Text {
   place = @side(is_accepted).find(gem) else panic("only examples have labels")
   if is_accepted { "A{place + 1}" } else { "R{place + 1}" }
 }
+
+// Names a test gem by its place in a puzzle's `tests`.
+pub fn test_label(at: Size) -> Text { "Gem {at + 1}" }
 
 // Any rule in the repertoire can be a rival, but only plain ones are hidden.
 fn hidden_rules(level: Level) -> List<Rule> {

@@ -25,7 +25,7 @@ fn names(group: [Mark]) -> Text { group.map(mark => copy mark.name).join(", ") }
 fn pupil_line(mark: Mark, puzzle: Puzzle) -> Text {
   line = "{mark.name}: {mark.right_ticks.size}/5; {verdict_wording(mark.verdict, puzzle)}"
   if mark.against_own_rule.is_empty() { return line }
-  "{line}; against own rule: {mark.against_own_rule.map(at => "Gem {at + 1}").join(", ")}"
+  "{line}; against own rule: {mark.against_own_rule.map(at => puzzles.test_label(at)).join(", ")}"
 }
 
 fn verdict_wording(verdict: Verdict, puzzle: Puzzle) -> Text {
@@ -33,7 +33,7 @@ fn verdict_wording(verdict: Verdict, puzzle: Puzzle) -> Text {
     :no_rule => "no rule"
     :right => "right rule"
     :refuted(examples) => "refuted by {examples.map(gem => puzzle.label(gem)).join(" ")}"
-    :misses_test(at) => near_miss(puzzle.tests[at], "Gem {at + 1}", puzzle)
+    :misses_test(at) => near_miss(puzzle.tests[at], puzzles.test_label(at), puzzle)
     :misses_other(gem) => near_miss(gem, gem.description(), puzzle)
   }
 }

@@ -78,7 +78,7 @@ fn draw_tests(edit page: Page, tests: [Gem], top: Int) -> Int {
   for at, gem in tests {
     x = left + at * 154
     page.box(:neutral, x, top + 12, 144, 162)
-    page.gem(gem, x + 72, top + 64, "Gem {at + 1}")
+    page.gem(gem, x + 72, top + 64, puzzles.test_label(at))
     page.tick_box(x + 32, top + 142, "Accepted")
     page.tick_box(x + 32, top + 162, "Rejected")
   }
