@@ -2,11 +2,10 @@
 import ./evidence { Example }
 import ./gems { Feature }
 import ./guesses { WrongGuess }
-import ./paper { Page, Style, left, right }
+import ./paper { Page, Style, card_gap, card_width, left, line_height, right }
 import ./puzzles { Puzzle }
 import ./rules
 
-const line_height = 19
 const guess_height = 122
 
 // How many bold characters fit on a line, even in a fallback font as wide as DejaVu Sans.
@@ -54,26 +53,26 @@ fn draw_rule(edit page: Page, puzzle: Puzzle, top: Int) -> Int {
 
 fn draw_answers(edit page: Page, puzzle: Puzzle, top: Int) -> Int {
   page.write(:heading, left, top, "The five new gems")
+  (cards_top, height) = (top + 12, 138)
   for at, gem in puzzle.tests {
-    x = left + at * 154
     is_accepted = puzzle.rule.accepts(gem)
-    page.box(paper.side_tint(is_accepted), x, top + 12, 144, 138)
-    page.gem(gem, x + 72, top + 64, puzzles.test_label(at))
-    page.write(:label, x + 72, top + 138, paper.side_name(is_accepted))
+    center = page.test_card(at, gem, paper.side_tint(is_accepted), cards_top, height)
+    page.write(:label, center, cards_top + 126, paper.side_name(is_accepted))
   }
 
-  top + 150
+  cards_top + height
 }
 
 fn draw_guess(edit page: Page, puzzle: Puzzle, guess: WrongGuess, top: Int) {
   lines = wrap(:strong, "“Accepted if {guess.rule.wording()}.”", guess_line_length)
     + refutation(puzzle, guess).flat_map(sentence => wrap(:body, sentence, 88))
-  page.box(:neutral, left, top, 606, guess_height)
+  page.box(:neutral, left, top, right - left - card_gap - card_width, guess_height)
   write_lines(edit page, lines, top)
 
   Example { gem, is_accepted } = guess.counterexample
-  page.box(paper.side_tint(is_accepted), right - 144, top, 144, guess_height)
-  page.gem(gem, right - 72, top + 54, "{puzzle.label(gem)}: {paper.side_name(is_accepted)}")
+  caption = "{puzzle.label(gem)}: {paper.side_name(is_accepted)}"
+  page.box(paper.side_tint(is_accepted), right - card_width, top, card_width, guess_height)
+  page.gem(gem, right - card_width / 2, top + 54, caption)
 }
 
 // Returns none if no pair differs in this feature.

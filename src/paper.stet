@@ -9,6 +9,12 @@ pub const right = 800
 pub const bottom = 1148
 const margin = 40
 
+pub const line_height = 19
+
+// A card is a box around one gem. Five of them, with their gaps, just span the page.
+pub const card_width = 144
+pub const card_gap = 10
+
 pub table Style | size: Int | weight: Int | anchor: Str | color: Str {
   title         | 28        | 700         | "start"     | "#20232e"
   heading       | 17        | 700         | "start"     | "#20232e"
@@ -69,6 +75,16 @@ pub fn Page.line(edit self, from_x: Int, to_x: Int, y: Int) {
 pub fn Page.gem(edit self, gem: Gem, x: Int, y: Int, caption: Str) {
   @parts.push(gem_art.draw(gem, @stone, x, y + 42))
   @write(:caption, x, y + 55, caption)
+}
+
+// Draws a test gem's card at its place in the row of five, and returns the x of its center. The
+// caller fills in the part below the caption.
+pub fn Page.test_card(edit self, at: Size, gem: Gem, tint: Tint, top: Int, height: Int) -> Int {
+  x = left + at * (card_width + card_gap)
+  center = x + card_width / 2
+  @box(tint, x, top, card_width, height)
+  @gem(gem, center, top + 52, puzzles.test_label(at))
+  center
 }
 
 // If the content ends below `bottom`, the whole page shrinks to fit, so all gems keep one scale.

@@ -1,6 +1,6 @@
 // The page that pupils get.
 import ./gems { Facets, Gem, GemSize, Outline }
-import ./paper { Page, left, right }
+import ./paper { Page, left, line_height, right }
 import ./puzzles { Puzzle }
 
 const tray_width = 374
@@ -16,16 +16,21 @@ const instructions: List<Text> = [
 
 pub fn svg(puzzle: Puzzle) -> Text {
   var page = Page("Guess the Sorting Rule", puzzle)
-  for at, words in instructions { page.write(:body, left, 92 + at * 19, words) }
-  draw_feature_guide(edit page, 180)
-
-  trays_end = draw_trays(edit page, puzzle, 302)
+  instructions_end = draw_instructions(edit page, 92)
+  guide_end = draw_feature_guide(edit page, instructions_end + 12)
+  trays_end = draw_trays(edit page, puzzle, guide_end + 16)
   tests_end = draw_tests(edit page, puzzle.tests, trays_end + 32)
   notebook_end = draw_notebook(edit page, tests_end + 32)
   page.svg(notebook_end)
 }
 
-fn draw_feature_guide(edit page: Page, top: Int) {
+// This and the sections below it return the y at which they end.
+fn draw_instructions(edit page: Page, top: Int) -> Int {
+  for at, words in instructions { page.write(:body, left, top + at * line_height, words) }
+  top + instructions.size * line_height
+}
+
+fn draw_feature_guide(edit page: Page, top: Int) -> Int {
   groups = [
     ("Outline", Outline.all.map(outline => (Gem(outline, :small, :smooth, 0), "{outline}"))),
     ("Size", GemSize.all.map(size => (Gem(:round, size, :smooth, 0), "{size}"))),
@@ -46,13 +51,14 @@ fn draw_feature_guide(edit page: Page, top: Int) {
     page.line(start, x, top + 6)
     x += 25
   }
+
+  top + 106
 }
 
 fn facets_caption(facets: Facets) -> Text {
   if facets is :smooth { "none" } else { facets.name }
 }
 
-// This and the sections below it return the y at which they end.
 fn draw_trays(edit page: Page, puzzle: Puzzle, top: Int) -> Int {
   most = max(puzzle.side(true).size, puzzle.side(false).size)
   (columns, row_height) = if most <= 9 { (3, 126) } else { (4, 108) }
@@ -75,15 +81,14 @@ fn draw_trays(edit page: Page, puzzle: Puzzle, top: Int) -> Int {
 // This isn't given the rule, so it can't give the answers away.
 fn draw_tests(edit page: Page, tests: [Gem], top: Int) -> Int {
   page.write(:heading, left, top, "Now sort these five new gems")
+  (cards_top, height) = (top + 12, 162)
   for at, gem in tests {
-    x = left + at * 154
-    page.box(:neutral, x, top + 12, 144, 162)
-    page.gem(gem, x + 72, top + 64, puzzles.test_label(at))
-    page.tick_box(x + 32, top + 142, "Accepted")
-    page.tick_box(x + 32, top + 162, "Rejected")
+    center = page.test_card(at, gem, :neutral, cards_top, height)
+    page.tick_box(center - 40, cards_top + 130, "Accepted")
+    page.tick_box(center - 40, cards_top + 150, "Rejected")
   }
 
-  top + 174
+  cards_top + height
 }
 
 // Fills the rest of the page with room to form and test guesses.
