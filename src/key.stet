@@ -8,7 +8,8 @@ import ./rules
 
 const guess_height = 122
 
-// How many bold characters fit on a line, even in a fallback font as wide as DejaVu Sans.
+// How many bold characters fit on a line, even in a fallback font as wide as DejaVu Sans. Only a
+// rule can need more than one line, so the remarks below it aren't wrapped.
 const rule_line_length = 90
 const guess_line_length = 72
 
@@ -30,24 +31,18 @@ pub fn svg(puzzle: Puzzle) -> Text {
 // This and the next function return the y at which their section ends.
 fn draw_rule(edit page: Page, puzzle: Puzzle, top: Int) -> Int {
   rival_count = rules.repertoire().size - 1
-  var lines = wrap(:strong, "A gem is accepted if {puzzle.rule.wording()}.", rule_line_length)
-  lines += wrap(
-    :body,
+  rule_lines = wrap("A gem is accepted if {puzzle.rule.wording()}.", rule_line_length)
+  var remarks: List<Text> = [
     "Any other gem is rejected. In a rule, “or” means one or more of its parts.",
-    110,
+  ]
+  remarks += Feature.all.filter_map(feature => describe_pairs(puzzle, feature))
+  remarks.push(
+    "The {puzzle.examples.size} examples knock out all {rival_count.with_commas()} competing rules."
   )
-  for feature in Feature.all {
-    if describe_pairs(puzzle, feature) is some(sentence) { lines += wrap(:body, sentence, 100) }
-  }
 
-  lines += wrap(
-    :body,
-    "The {puzzle.examples.size} examples knock out all {rival_count.with_commas()} competing rules.",
-    110,
-  )
-  height = lines.size * line_height + 22
+  height = (rule_lines.size + remarks.size) * line_height + 22
   page.box(:neutral, left, top, right - left, height)
-  write_lines(edit page, lines, top)
+  write_in_box(edit page, rule_lines, remarks, top)
   top + height
 }
 
@@ -64,10 +59,9 @@ fn draw_answers(edit page: Page, puzzle: Puzzle, top: Int) -> Int {
 }
 
 fn draw_guess(edit page: Page, puzzle: Puzzle, guess: WrongGuess, top: Int) {
-  lines = wrap(:strong, "“Accepted if {guess.rule.wording()}.”", guess_line_length)
-    + refutation(puzzle, guess).flat_map(sentence => wrap(:body, sentence, 88))
+  rule_lines = wrap("“Accepted if {guess.rule.wording()}.”", guess_line_length)
   page.box(:neutral, left, top, right - left - card_gap - card_width, guess_height)
-  write_lines(edit page, lines, top)
+  write_in_box(edit page, rule_lines, refutation(puzzle, guess), top)
 
   Example { gem, is_accepted } = guess.counterexample
   caption = "{puzzle.label(gem)}: {paper.side_name(is_accepted)}"
@@ -103,14 +97,15 @@ fn refutation(puzzle: Puzzle, guess: WrongGuess) -> List<Text> {
   ]
 }
 
-fn write_lines(edit page: Page, lines: [(Style, Text)], box_top: Int) {
-  for at, (style, words) in lines {
+fn write_in_box(edit page: Page, rule_lines: [Text], remarks: [Text], box_top: Int) {
+  for at, words in rule_lines + remarks {
+    style: Style = if at < rule_lines.size { :strong } else { :body }
     page.write(style, left + 16, box_top + 25 + at * line_height, words)
   }
 }
 
 // SVG doesn't wrap text. `width` counts characters.
-fn wrap(style: Style, paragraph: Str, width: Int) -> List<(Style, Text)> {
+fn wrap(paragraph: Str, width: Int) -> List<Text> {
   var lines = List<Text>()
   for word in paragraph.words() {
     if lines.last() is some(line) and line.char_count() + 1 + word.char_count() <= width {
@@ -120,5 +115,5 @@ fn wrap(style: Style, paragraph: Str, width: Int) -> List<(Style, Text)> {
     }
   }
 
-  lines.map(line => (style, copy line))
+  lines
 }

@@ -1,12 +1,11 @@
 test "lines break between words" {
-  expect wrap(:body, "it is “round” or a triangle", 13).map(line => copy line.1)
-    == ["it is “round”", "or a triangle"]
-  expect wrap(:body, "", 13).is_empty()
+  expect wrap("it is “round” or a triangle", 13) == ["it is “round”", "or a triangle"]
+  expect wrap("", 13).is_empty()
 }
 
 test "the longest guess fits in its box" {
   for rule in rules.repertoire() {
-    expect wrap(:strong, "“Accepted if {rule.wording()}.”", guess_line_length).size <= 2
+    expect wrap("“Accepted if {rule.wording()}.”", guess_line_length).size <= 2
   }
 }
 
