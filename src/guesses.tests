@@ -38,43 +38,34 @@ test "a guess that explains no accepted gem comes last, even if it misses fewer 
     == [(:just(:round), 2), (:just(:triangle), 1)]
 }
 
-// How many accepted and rejected examples a rule misses, and how odd it is.
-fn flaws(rule: Rule, examples: [Example]) -> [Int; 3] {
-  [
-    examples.count(example => example.is_accepted and not rule.accepts(example.gem)),
-    examples.count(example => not example.is_accepted and rule.accepts(example.gem)),
-    rule.oddness(),
-  ]
-}
+data Flaws { accepted_missed: Int, rejected_missed: Int, oddness: Int }
 
-test "no guess is passed over for one of its length that's worse in some way and better in none" {
-  puzzle = Puzzle(each(0..3), each(Level.all))
-  chosen = puzzle.wrong_guesses.map(guess => guess.rule)
-  passed_over = rules.repertoire().filter(rule => rule != puzzle.rule and not chosen.has(rule))
-  for guess in chosen {
-    ours = flaws(guess, puzzle.examples)
-    for other in passed_over.filter(rule => rule.conditions().size == guess.conditions().size) {
-      theirs = flaws(other, puzzle.examples)
-      expect ours == theirs or [0, 1, 2].any(at => ours[at] < theirs[at])
-    }
+fn Flaws.new(rule: Rule, examples: [Example]) -> Flaws {
+  Flaws {
+    accepted_missed: examples.count(each => each.is_accepted and not rule.accepts(each.gem)),
+    rejected_missed: examples.count(each => not each.is_accepted and rule.accepts(each.gem)),
+    oddness: rule.oddness(),
   }
 }
 
 test "puzzle 165 passes over a guess that fits more examples, but few accepted ones" {
   puzzle = Puzzle(165, :medium)
   expect (puzzle.side(true).size, puzzle.side(false).size) == (5, 10)
-  expect flaws(:just(:not_star), puzzle.examples) == [0, 6, 1]
-  expect flaws(:just(:step), puzzle.examples) == [4, 0, 0]
+  expect Flaws(:just(:not_star), puzzle.examples)
+    == Flaws { accepted_missed: 0, rejected_missed: 6, oddness: 1 }
+  expect Flaws(:just(:step), puzzle.examples)
+    == Flaws { accepted_missed: 4, rejected_missed: 0, oddness: 0 }
   expect puzzle.wrong_guesses[..2].map(guess => guess.rule)
     == [:just(:two_flecks), :just(:not_star)]
 }
 
 test "the guesses are those with the fewest points, as README.md counts them" {
-  puzzle = Puzzle(each(160..170), each(Level.all))
+  numbers = [0, 1, 2, 160, 161, 162, 163, 164, 165, 166, 167, 168, 169]
+  puzzle = Puzzle(each(numbers), each(Level.all))
   (accepted, rejected) = (puzzle.side(true).size, puzzle.side(false).size)
   var scored = rules.repertoire().filter(rule => rule != puzzle.rule).map(rule => {
-    counts = flaws(rule, puzzle.examples)
-    (rule, 100 * counts[0] / accepted + 100 * counts[1] / rejected + 10 * counts[2])
+    Flaws { accepted_missed, rejected_missed, oddness } = Flaws(rule, puzzle.examples)
+    (rule, 100 * accepted_missed / accepted + 100 * rejected_missed / rejected + 10 * oddness)
   })
 
   for at, length in [1, 1, 2, 2, 3] {
