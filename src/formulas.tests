@@ -106,6 +106,20 @@ test "an “or” inside a condition doesn't join two parts" {
   expect parse("it is round or square") == :either(:just(:round), :just(:square))
 }
 
+test "a rule that's bracketed as the sheet asks can be marked" (parts: [Condition; 3]) {
+  if Set.of(parts.map(part => part.feature)).size < 3 { return }
+  (a, b, c) = ("it {parts[0].wording}", "it {parts[1].wording}", "it {parts[2].wording}")
+  for (inner, outer, rule) in [
+    ("or", "and", rules.Rule.and_either(parts[0], parts[1], parts[2])),
+    ("and", "or", rules.Rule.or_both(parts[0], parts[1], parts[2])),
+  ] {
+    for written in ["{a} {outer} ({b} {inner} {c})", "({b} {inner} {c}) {outer} {a}"] {
+      formula = parse(written)
+      expect gems.all_gems().all(gem => formula.accepts(gem) == rule.accepts(gem))
+    }
+  }
+}
+
 test "case and spacing don't matter" {
   expect parse("NOT(It\thas 0 ,2  OR\u{a0}3 flecks)and( Star )")
     == :both(:opposite(:just(:not_one_fleck)), :just(:star))
@@ -117,22 +131,23 @@ test "a rule may end with one full stop, after a condition or a bracket" {
 }
 
 test corrections_for {
-  "small or step and large"   => `add brackets to mix "and" with "or"`
-  "(small and step or large)" => `add brackets to mix "and" with "or"`
-  "(small or step"            => `match each "(" with a closing bracket`
-  "small) or (step"           => `match each ")" with an opening bracket`
-  "small and not"             => "add a condition at the end of the rule"
-  "small facets"              => `remove "facets", or put "and" or "or" before it`
-  "no star facets"            => `write a whole condition at the start of "no star facets"`
-  "small or 1 flecks"         => `write a whole condition at the start of "1 flecks"`
-  "1 or 3 flecks"             => `write a whole condition at the start of "1 or 3 flecks"`
-  "()"                        => `write a whole condition at the start of ")"`
-  "notsmall"                  => `replace the unknown word "notsmall"`
-  "small.."                   => `replace the unknown word "small."`
-  "(small.)"                  => `replace the unknown word "small."`
-  "small. or step"            => `replace the unknown word "small."`
-  "small or."                 => "add a condition at the end of the rule"
-  "."                         => "add a condition at the end of the rule"
+  "small or step and large"        => `add brackets to mix "and" with "or"`
+  "(small and step or large)"      => `add brackets to mix "and" with "or"`
+  "2 flecks and large or not step" => `add brackets to mix "and" with "or"`
+  "(small or step"                 => `match each "(" with a closing bracket`
+  "small) or (step"                => `match each ")" with an opening bracket`
+  "small and not"                  => "add a condition at the end of the rule"
+  "small facets"                   => `remove "facets", or put "and" or "or" before it`
+  "no star facets"                 => `write a whole condition at the start of "no star facets"`
+  "small or 1 flecks"              => `write a whole condition at the start of "1 flecks"`
+  "1 or 3 flecks"                  => `write a whole condition at the start of "1 or 3 flecks"`
+  "()"                             => `write a whole condition at the start of ")"`
+  "notsmall"                       => `replace the unknown word "notsmall"`
+  "small.."                        => `replace the unknown word "small."`
+  "(small.)"                       => `replace the unknown word "small."`
+  "small. or step"                 => `replace the unknown word "small."`
+  "small or."                      => "add a condition at the end of the rule"
+  "."                              => "add a condition at the end of the rule"
 }
 
 test "every unknown word is quoted once, as it was typed, even after another mistake" {
