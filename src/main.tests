@@ -3,6 +3,31 @@ import server/scenarios { CommandResult, read_file, read_file_bytes, run_command
 
 fn with_tool(scene: fn()) { scenarios.run(main, autostart: false, scene) }
 
+// Marks the class from standard input, and then from a file.
+fn expect_report(number: Int, options: Str = "", class: Str, expected: Str) {
+  with_tool(() => {
+    printed = CommandResult { stdout: expected }
+    expect run_command("mark {number} - {options}", input: class) == printed
+    write_file("class.txt", class)
+    expect run_command("mark {number} class.txt {options}") == printed
+  })
+}
+
+// Expects `mark` to exit with 1, and neither print nor save a report. Returns what it says instead.
+fn complaint_about(class: Str, arguments: Str = "mark 7 -") -> Text {
+  var complaint = ""
+  with_tool(() => {
+    outcome = run_command(arguments, input: class)
+    expect outcome.exit_code == 1 and outcome.stdout == ""
+    write_file("marks.txt", "last week's")
+    expect run_command("{arguments} --out marks.txt", input: class) == outcome
+    expect read_file("marks.txt") == "last week's"
+    complaint = outcome.stderr
+  })
+
+  complaint
+}
+
 test "the sheet is printed or saved" with scenarios {
   with_tool(() => {
     expect run_command("sheet 7") == CommandResult { stdout: sheet.svg(Puzzle(7, :medium)) }
@@ -53,34 +78,33 @@ test "a file that can't be saved is reported" with scenarios {
 }
 
 test "a class is marked from standard input, however it's spaced" with scenarios {
-  with_tool(() => {
-    class = "\u{feff} Desk 1 ;raaar;2 FLECKS and NOT(small  and step)\r\n\r\n"
+  expect_report(
+    12,
+    "--level hard",
+    class: "\u{feff} Desk 1 ;raaar;2 FLECKS and NOT(small  and step)\r\n\r\n"
       + "Desk 2; AA-RR; It has exactly 2 flecks and (it is large or it has no step facets)\r\n"
-      + "Desk 3; -----;"
-    stdout = """
+      + "Desk 3; -----;",
+    expected: """
       Puzzle 12, hard
       Desk 1: 5/5; right rule
       Desk 2: 2/5; right rule; against own rule: Gem 1, Gem 4
       Desk 3: 0/5; no rule
       Right by gem: 1 2 1 1 2
 
-      """
-    expect run_command("mark 12 - --level hard", input: class) == CommandResult { stdout }
-  })
+      """,
+  )
 }
 
-test "a report is saved, but never over the class file" with scenarios {
+test "a report is saved" with scenarios {
   with_tool(() => {
     write_file("class.txt", "Sam; RARAA")
     expect run_command("mark 7 class.txt -o marks.txt") == CommandResult {}
     expect read_file("marks.txt")
       == "Puzzle 7, medium\nSam: 4/5; no rule\nRight by gem: 1 1 1 1 0\n"
-    expect run_command("mark 7 class.txt -o ./class.txt").exit_code == 2
-    expect read_file("class.txt") == "Sam; RARAA"
   })
 }
 
-fn expect_kept(contents: [u8], arguments: Str, input: [u8]) {
+fn expect_class_kept(contents: [u8], arguments: Str, input: [u8] = []) {
   write_file("class.txt", contents)
   outcome = run_command(arguments, input)
   expect outcome.exit_code == 2 and outcome.stdout == ""
@@ -91,7 +115,7 @@ fn expect_kept(contents: [u8], arguments: Str, input: [u8]) {
 test "a class file that's piped in isn't replaced by its report" with scenarios {
   with_tool(() => {
     class = "Ann; RARAR; small or step\n"
-    expect_kept(class, "mark 7 - -o class.txt", input: class)
+    expect_class_kept(class, "mark 7 - -o class.txt", input: class)
     expect run_command("mark 7 class.txt") == CommandResult {
       stdout: "Puzzle 7, medium\nAnn: 5/5; right rule\nRight by gem: 1 1 1 1 1\n",
     }
@@ -136,14 +160,15 @@ fn ClassFile.contents(self) -> List<u8> {
 test "no class file is replaced, whichever class is marked" (file: ClassFile) with scenarios {
   with_tool(() => {
     write_file("other.txt", "Sam; RARAR")
-    expect_kept(file.contents(), "mark 7 other.txt -o class.txt", input: "")
-    expect_kept(file.contents(), "mark 7 - -o class.txt", input: file.contents())
+    expect_class_kept(file.contents(), "mark 7 other.txt -o class.txt")
+    expect_class_kept(file.contents(), "mark 7 - -o class.txt", input: file.contents())
   })
 }
 
 test "the file that's being read isn't replaced, whatever it holds" with scenarios {
-  contents = each("", "Name; Ticks\nAnn; RARAR")
-  with_tool(() => expect_kept(contents, "mark 7 class.txt -o class.txt", input: ""))
+  contents = each("Sam; RARAA", "", "Name; Ticks\nAnn; RARAR")
+  out = each("class.txt", "./class.txt")
+  with_tool(() => expect_class_kept(contents, "mark 7 class.txt -o {out}"))
 }
 
 test "a class file that's saved while mark waits for its input isn't replaced" with scenarios {
@@ -200,15 +225,7 @@ test "a class with a bad line or no pupils gets no report" with scenarios {
     ("Desk 1; RARAR; small\nDesk 2; RARA; small\n\nDesk 1; RARAR; step\n", "line 4"),
     ("\n", "no pupils"),
   )
-  with_tool(() => {
-    write_file("marks.txt", "last week's")
-    for arguments in ["mark 7 -", "mark 7 - --out marks.txt"] {
-      outcome = run_command(arguments, input: class)
-      expect outcome.exit_code == 1 and outcome.stdout == "" and outcome.stderr.contains(complaint)
-    }
-
-    expect read_file("marks.txt") == "last week's"
-  })
+  expect complaint_about(class).contains(complaint)
 }
 
 test "a repeated name isn't hidden by its spacing or a byte order mark" with scenarios {
@@ -218,17 +235,14 @@ test "a repeated name isn't hidden by its spacing or a byte order mark" with sce
     "\u{feff}Ann; RARAR\n\u{feff}Ann; RRRRR\n",
     "\u{feff}Desk 1; RARAR\n\u{feff}Desk\u{a0}\t1; RRRRR\n",
   )
-  with_tool(() => {
-    outcome = run_command("mark 7 -", input: class)
-    expect outcome.exit_code == 1 and outcome.stdout == ""
-    expect outcome.stderr.starts_with("gemsort: line 2: change the name")
-  })
+  expect complaint_about(class).starts_with("gemsort: line 2: change the name")
 }
 
 test "joined files are marked, and different names are printed as typed" with scenarios {
-  with_tool(() => {
-    class = "\u{feff}Desk 1; RARAR\n\u{feff}\r\n\u{feff}Desk1; RRRRR\ndesk  1; RARRR; small\n"
-    stdout = """
+  expect_report(
+    7,
+    class: "\u{feff}Desk 1; RARAR\n\u{feff}\r\n\u{feff}Desk1; RRRRR\ndesk  1; RARRR; small\n",
+    expected: """
       Puzzle 7, medium
       Desk 1: 5/5; no rule
       Desk1: 3/5; no rule
@@ -236,9 +250,8 @@ test "joined files are marked, and different names are printed as typed" with sc
       Right by gem: 3 2 3 1 3
       Show A2 to desk  1
 
-      """
-    expect run_command("mark 7 -", input: class) == CommandResult { stdout }
-  })
+      """,
+  )
 }
 
 test "a class file that can't be read is reported" with scenarios {
@@ -249,16 +262,17 @@ test "a class file that can't be read is reported" with scenarios {
 }
 
 test "a wrong rule is refuted even if it earns five right ticks" with scenarios {
-  with_tool(() => {
-    class = """
+  expect_report(
+    7,
+    class: """
       Desk 1; RARAR; it is small or it has step facets
       Desk 2; RARRR; small
       Desk 3; RARAR; not large
       Desk 4; ra-ar
       Desk 5; RRRAR; step
 
-      """
-    stdout = """
+      """,
+    expected: """
       Puzzle 7, medium
       Desk 1: 5/5; right rule
       Desk 2: 4/5; refuted by A2 A3 A6 A7
@@ -270,22 +284,22 @@ test "a wrong rule is refuted even if it earns five right ticks" with scenarios 
       Show A2 to Desk 2, Desk 3
       Show A1 to Desk 5
 
-      """
-    write_file("class.txt", class)
-    expect run_command("mark 7 class.txt") == CommandResult { stdout }
-  })
+      """,
+  )
 }
 
 test "a rule that fits the examples can still be wrong, and is shown none of them" with scenarios {
-  with_tool(() => {
-    class = """
+  expect_report(
+    9,
+    "--level easy",
+    class: """
       Desk 1; AARAR; triangle or (square and 1 fleck)
       Desk 2; AARRR; triangle and not (small and no facets and 1 fleck)
       Desk 3; AARRR; not round and not teardrop and not square
       Desk 4; AARRR; (1 fleck and square) or triangle
 
-      """
-    stdout = """
+      """,
+    expected: """
       Puzzle 9, easy
       Desk 1: 4/5; fits the examples, but wrongly accepts Gem 4
       Desk 2: 5/5; fits the examples, but wrongly rejects small triangle, no facets, 1 fleck
@@ -294,16 +308,16 @@ test "a rule that fits the examples can still be wrong, and is shown none of the
       Right by gem: 4 4 4 3 4
       Same wrong rule: Desk 1, Desk 4
 
-      """
-    write_file("class.txt", class)
-    expect run_command("mark 9 class.txt --level easy") == CommandResult { stdout }
-  })
+      """,
+  )
 }
 
 test "larger groups come first, and so does the example that refutes the most pupils"
     with scenarios {
-  with_tool(() => {
-    class = """
+  expect_report(
+    12,
+    "--level hard",
+    class: """
       Desk 1; RAARR; 2 flecks and large
       Desk 2; RAAAA; 2 flecks
       Desk 3; RAAAA; it has 0 or 2 flecks and flecks
@@ -311,8 +325,8 @@ test "larger groups come first, and so does the example that refutes the most pu
       Desk 5; RAAAA; not not it has exactly 2 flecks
       Desk 6; RAAAA; not it has 1 or 3 flecks
 
-      """
-    stdout = """
+      """,
+    expected: """
       Puzzle 12, hard
       Desk 1: 4/5; refuted by A1 A2 A6 A7
       Desk 2: 4/5; refuted by R3 R6
@@ -326,20 +340,19 @@ test "larger groups come first, and so does the example that refutes the most pu
       Show R3 to Desk 2, Desk 3, Desk 5, Desk 6
       Show A1 to Desk 1, Desk 4
 
-      """
-    write_file("class.txt", class)
-    expect run_command("mark 12 class.txt --level hard") == CommandResult { stdout }
-  })
+      """,
+  )
 }
 
 test "a rule may accept every gem or none, and a tie goes to the earlier example" with scenarios {
-  with_tool(() => {
-    class = """
+  expect_report(
+    7,
+    class: """
       Desk 1; AAAAA; small or large
       Desk 2; RRRRR; round and square
 
-      """
-    stdout = """
+      """,
+    expected: """
       Puzzle 7, medium
       Desk 1: 2/5; refuted by R1 R2 R3 R4 R5
       Desk 2: 3/5; refuted by A1 A2 A3 A4 A5 A6 A7 A8
@@ -347,20 +360,20 @@ test "a rule may accept every gem or none, and a tie goes to the earlier example
       Show A1 to Desk 2
       Show R1 to Desk 1
 
-      """
-    expect run_command("mark 7 -", input: class) == CommandResult { stdout }
-  })
+      """,
+  )
 }
 
 test "a rule may name its facets in full, and end with a full stop" with scenarios {
-  with_tool(() => {
-    class = """
+  expect_report(
+    7,
+    class: """
       Desk 1; RARAR; (small or step facets).
       Desk 2; RARAR; it is small or it has step facets.
       Desk 3; RAAAR; not star facets
 
-      """
-    stdout = """
+      """,
+    expected: """
       Puzzle 7, medium
       Desk 1: 5/5; right rule
       Desk 2: 5/5; right rule
@@ -368,9 +381,8 @@ test "a rule may name its facets in full, and end with a full stop" with scenari
       Right by gem: 3 3 2 3 3
       Show A5 to Desk 3
 
-      """
-    expect run_command("mark 7 -", input: class) == CommandResult { stdout }
-  })
+      """,
+  )
 }
 
 test "a rule with two readings is sent back for brackets, and isn't marked" with scenarios {
@@ -382,23 +394,22 @@ test "a rule with two readings is sent back for brackets, and isn't marked" with
       2,
     ),
   )
-  with_tool(() => {
-    outcome = run_command(arguments, input: class)
-    expect outcome.exit_code == 1 and outcome.stdout == "" and outcome.stderr.lines().size == 1
-    expect outcome.stderr.starts_with("gemsort: line {line}: add brackets")
-  })
+  complaint = complaint_about(class, arguments)
+  expect complaint.lines().size == 1 and complaint.starts_with("gemsort: line {line}: add brackets")
 }
 
 test "“not” and “or” are marked wherever they have one reading" with scenarios {
-  with_tool(() => {
-    class = """
+  expect_report(
+    18,
+    "--level easy",
+    class: """
       Desk 1; RAARA; not (square or triangle)
       Desk 2; -----; (not square) or triangle
       Desk 3; -----; triangle or not square
       Desk 4; -----; not square or small
 
-      """
-    stdout = """
+      """,
+    expected: """
       Puzzle 18, easy
       Desk 1: 5/5; right rule
       Desk 2: 0/5; refuted by R2 R5 R6 R7
@@ -408,42 +419,47 @@ test "“not” and “or” are marked wherever they have one reading" with sce
       Same wrong rule: Desk 2, Desk 3
       Show R2 to Desk 2, Desk 3, Desk 4
 
-      """
-    expect run_command("mark 18 - --level easy", input: class) == CommandResult { stdout }
-  })
+      """,
+  )
 }
 
 fn adding(descriptions: [Str]) -> Text { descriptions.map(gem => " --add '{gem}'").join("") }
 
 test "an added gem refutes a rule that fitted every example" with scenarios {
-  with_tool(() => {
-    class = """
+  expect_report(
+    9,
+    "--level easy" + adding(["small triangle, no facets, 1 fleck"]),
+    class: """
       Desk 1; AARRR; triangle and not (small and no facets and 1 fleck)
       Desk 2; AARRR; triangle
 
-      """
-    stdout = """
+      """,
+    expected: """
       Puzzle 9, easy +1
       Desk 1: 5/5; refuted by A13
       Desk 2: 5/5; right rule
       Right by gem: 2 2 2 2 2
       Show A13 to Desk 1
 
-      """
-    arguments = "mark 9 - --level easy" + adding(["small triangle, no facets, 1 fleck"])
-    expect run_command(arguments, input: class) == CommandResult { stdout }
-  })
+      """,
+  )
 }
 
 test "three gems can be added, and are labeled in the order given" with scenarios {
-  with_tool(() => {
-    class = """
+  expect_report(
+    7,
+    adding([
+      "large triangle, star facets, 0 flecks",
+      "small square, step facets, 1 fleck",
+      "large round, step facets, 2 flecks",
+    ]),
+    class: """
       Desk 1; RARAR; (small or step) and not (small and step)
       Desk 2; RARRR; small
       Desk 3; AAAAA; small or large
 
-      """
-    stdout = """
+      """,
+    expected: """
       Puzzle 7, medium +3
       Desk 1: 5/5; refuted by A9
       Desk 2: 4/5; refuted by A2 A3 A6 A7 A10
@@ -453,39 +469,33 @@ test "three gems can be added, and are labeled in the order given" with scenario
       Show A9 to Desk 1
       Show R1 to Desk 3
 
-      """
-    arguments = "mark 7 -" + adding([
-      "large triangle, star facets, 0 flecks",
-      "small square, step facets, 1 fleck",
-      "large round, step facets, 2 flecks",
-    ])
-    expect run_command(arguments, input: class) == CommandResult { stdout }
-  })
+      """,
+  )
 }
 
 test "an added gem is shown first if it refutes the most pupils, however it's typed"
     with scenarios {
-  with_tool(() => {
-    class = """
+  expect_report(
+    12,
+    "--level hard" + adding([" SMALL Round ,no  facets, 2 Flecks "]),
+    class: """
       Desk 1; RAARR; 2 flecks and large
       Desk 2; RAAAR; 2 flecks and (large or not step) and not (small and round)
 
-      """
-    stdout = """
+      """,
+    expected: """
       Puzzle 12, hard +1
       Desk 1: 4/5; refuted by A1 A2 A6 A7 A8
       Desk 2: 5/5; refuted by A8
       Right by gem: 2 2 2 1 2
       Show A8 to Desk 1, Desk 2
 
-      """
-    arguments = "mark 12 - --level hard" + adding([" SMALL Round ,no  facets, 2 Flecks "])
-    expect run_command(arguments, input: class) == CommandResult { stdout }
-  })
+      """,
+  )
 }
 
 // The last gem is the one at fault.
-fn expect_refused(descriptions: [Str], reason: Str) {
+fn expect_cant_add(descriptions: [Str], reason: Str) {
   stderr = "gemsort: can't add \"{descriptions[descriptions.size - 1]}\": {reason}\n"
   write_file("saved", "last week's")
   for command in ["sheet 7", "key 7", "rivals 7", "mark 7 -", "mark 7 missing.txt"] {
@@ -500,7 +510,7 @@ fn expect_refused(descriptions: [Str], reason: Str) {
 
 test "a badly described gem is refused" with scenarios {
   with_tool(
-    () => expect_refused(
+    () => expect_cant_add(
       ["small round, 1 fleck"],
       `write it like "small round, no facets, 1 fleck" or "large square, star facets, 0 flecks"`,
     )
@@ -514,18 +524,18 @@ test "a fourth gem is refused" with scenarios {
     "small round, step facets, 2 flecks",
     "small round, step facets, 3 flecks",
   ]
-  with_tool(() => expect_refused(four, "at most 3 gems can be added"))
+  with_tool(() => expect_cant_add(four, "at most 3 gems can be added"))
 }
 
 test "a gem that's given twice is refused" with scenarios {
   twice = ["small round, no facets, 1 fleck", "Small round, no facets, 1 fleck"]
-  with_tool(() => expect_refused(twice, "it's given twice"))
+  with_tool(() => expect_cant_add(twice, "it's given twice"))
 }
 
 test "an example or a test gem is refused, by its label" with scenarios {
   with_tool(() => {
-    expect_refused(["large triangle, no facets, 2 flecks"], "it's already example R2")
-    expect_refused(
+    expect_cant_add(["large triangle, no facets, 2 flecks"], "it's already example R2")
+    expect_cant_add(
       [Puzzle(7, :medium).tests[3].description()],
       "it's Gem 4, which pupils have to sort for themselves",
     )
