@@ -28,7 +28,7 @@ Options is cli.Cli { level as "-l --level", out as "-o --out", add as "--add GEM
 
 data CantAdd { description: Text, reason: Text }
 
-fn main() -> u8 {
+pub fn main() -> u8 {
   command = cli.read<Command>("gemsort") catch e { return cli.report(e) }
   run(command) catch e {
     return match e {
