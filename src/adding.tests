@@ -1,7 +1,6 @@
 // The gems that `--add` takes, and then those that it refuses.
 import server/scenarios { CommandResult, read_file, run_command, write_file }
 import ./helpers { expect_report, with_tool }
-import ./puzzles { Puzzle }
 
 with scenarios
 
@@ -117,7 +116,7 @@ test "an example or a test gem is refused, by its label" {
   with_tool(() => {
     expect_cant_add(["large triangle, no facets, 2 flecks"], "it's already example R2")
     expect_cant_add(
-      [Puzzle(7, :medium).tests[3].description()],
+      ["large round, step facets, 0 flecks"],
       "it's Gem 4, which pupils have to sort for themselves",
     )
   })

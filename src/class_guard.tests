@@ -82,6 +82,16 @@ test "a class file that's saved while mark waits for its input isn't replaced" {
   })
 }
 
+test "replacing a class file is refused before a bad gem is" {
+  with_tool(() => {
+    write_file("other.txt", "Desk 1; RARAR\n")
+    expect_class_kept(
+      "\u{feff}\r\nDesk 2; ra-ar; shiny\n",
+      "mark 7 other.txt -o class.txt --add shiny",
+    )
+  })
+}
+
 test "a report replaces any other file" {
   contents = each(
     "Puzzle 7, medium\nAnn: 5/5; right rule\nRight by gem: 1 1 1 1 1\n",

@@ -4,7 +4,7 @@
 // - class_guard.tests, for the files that its `--out` may replace
 // - adding.tests, for `--add`
 import server/scenarios { CommandResult, read_file, run_command, write_file }
-import ./helpers { with_tool }
+import ./helpers { expect_report, with_tool }
 
 with scenarios
 
@@ -23,6 +23,22 @@ test "a wrong command line is refused" {
       expect outcome.exit_code == 2 and outcome.stdout == "" and outcome.stderr != ""
     }
   })
+}
+
+test "the largest number names a puzzle" {
+  expect_report(
+    9223372036854775807,
+    "-l hard",
+    class: "Desk 1; RRRAA; small and flecks and not triangle\nDesk 2; RARAA; small\n",
+    expected: """
+      Puzzle 9223372036854775807, hard
+      Desk 1: 5/5; right rule
+      Desk 2: 4/5; refuted by R1 R2 R4 R5 R6 R7
+      Right by gem: 2 1 2 2 2
+      Show R1 to Desk 2
+
+      """,
+  )
 }
 
 test "the sheet is printed or saved" {
@@ -58,10 +74,9 @@ test "--out replaces a longer file that's already there" {
 }
 
 test "a file that can't be saved is reported" {
+  (command, out) = each(("sheet 1", "missing/a.svg"), ("key 7", "missing/key.svg"))
   with_tool(() => {
-    expect run_command("sheet 1 -o missing/a.svg") == CommandResult {
-      exit_code: 1,
-      stderr: "gemsort: \"missing/a.svg\": no such file or folder\n",
-    }
+    expect run_command("{command} -o {out}")
+      == CommandResult { exit_code: 1, stderr: "gemsort: \"{out}\": no such file or folder\n" }
   })
 }

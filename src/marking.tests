@@ -54,6 +54,7 @@ test "a class with a bad line or no pupils gets no report" {
     ("Desk 1; RARAR; small or step\nDesk 2; RARAR; small or shiny\n", "shiny"),
     ("Desk 1; RARAR; small\nDesk 2; RARA; small\n\nDesk 1; RARAR; step\n", "line 4"),
     ("\n", "no pupils"),
+    ("\u{feff}\r\n \n", "no pupils"),
   )
   expect complaint_about(class).contains(complaint)
 }
@@ -111,6 +112,30 @@ test "“not” and “or” are marked wherever they have one reading" {
   )
 }
 
+test "a rule that only looks unclear is marked" {
+  expect_report(
+    0,
+    "--level easy",
+    class: """
+      Desk 1; ARRRA; square or triangle .
+      Desk 2; AAAAA; not square or not triangle
+      Desk 3; RAAAA; not square or (triangle)
+      Desk 4; ARAAA; no facets or flecks
+
+      """,
+    expected: """
+      Puzzle 0, easy
+      Desk 1: 5/5; right rule
+      Desk 2: 2/5; refuted by R1 R2 R3 R4 R5 R6 R7 R8 R9 R10 R11 R12 R13
+      Desk 3: 1/5; refuted by A3 A5 A8 A10 A13 R1 R2 R3 R4 R5 R6 R7 R8 R9 R10 R11 R12 R13
+      Desk 4: 3/5; refuted by A2 A10 R1 R2 R3 R4 R5 R6 R8 R9 R10 R12 R13
+      Right by gem: 3 2 1 1 4
+      Show R1 to Desk 2, Desk 3, Desk 4
+
+      """,
+  )
+}
+
 test "a rule with two readings is sent back for brackets, and isn't marked" {
   (arguments, class, line) = each(
     ("mark 18 - --level easy", "Desk 1; RAARA; it is not a square or triangle\n", 1),
@@ -122,4 +147,10 @@ test "a rule with two readings is sent back for brackets, and isn't marked" {
   )
   complaint = complaint_about(class, arguments)
   expect complaint.lines().size == 1 and complaint.starts_with("gemsort: line {line}: add brackets")
+}
+
+test "a rule of 501 characters is sent back, and one of 500 isn't" {
+  nots = "not ".repeat(124)
+  expect complaint_about("Desk 1; RARAR; {nots}star\nDesk 2; RARAR; {nots}small\n")
+    == "gemsort: line 2: shorten the rule to 500 characters\n"
 }
