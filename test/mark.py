@@ -1,19 +1,16 @@
-#!/usr/bin/env python3
+#!/usr/bin/env -S python3 -B
 """Marks made-up classes by the sheet that they were given, and compares the program's reports.
 
-Like solve.py, this shares nothing with the program. A rule is its words and the gems it accepts.
+Like model.py, this shares nothing with the program. A rule is its words and the gems it accepts.
 """
 import itertools
-import os
 import random
 import re
-import subprocess
-import sys
 import time
 
-sys.dont_write_bytecode = True
-from solve import FEATURES, GEMS, SolvedSheet, having, read_page, read_rule
-from solve import describe, options, puzzle_name, run
+from model import FEATURES, GEMS, LEVELS, SolvedSheet
+from model import describe, having, puzzle_name, read_page, read_rule
+from program import attempt, run
 
 IN_GUIDE_ORDER = list(itertools.product(*FEATURES.values()))
 NAMES = {"none": "no facets", "0": "0 flecks", "1": "1 fleck", "2": "2 flecks", "3": "3 flecks"}
@@ -93,8 +90,7 @@ def clarify(words, by_feature):
 def check_refusals(rules, by_feature):
     """Just the rules that need clarifying are refused."""
     file = "".join(f"Desk {desk}; -----; {words}\n" for desk, words in enumerate(rules))
-    arguments = [os.environ["PROGRAM"], "mark", "7", "-"]
-    outcome = subprocess.run(arguments, input=file, encoding="utf-8", capture_output=True)
+    outcome = attempt("mark", 7, "medium", class_file=file)
     assert outcome.returncode == 1 and outcome.stdout == ""
     assert [message.split(' to "')[0] for message in outcome.stderr.splitlines()] == [
         f"gemsort: line {line}: add brackets"
@@ -125,9 +121,8 @@ def check_class(number, level, size, make_rule, added_count=0):
     ]
     file = "".join(f"{name}; {ticks}; {words}\n" for name, ticks, (words, _) in pupils)
 
-    arguments = [os.environ["PROGRAM"], "mark", str(number), "-", *options(level, added)]
     start = time.monotonic()
-    report = subprocess.check_output(arguments, input=file, encoding="utf-8")
+    report = run("mark", number, level, added, class_file=file)
     seconds = time.monotonic() - start
     title, *lines = report.splitlines()
     assert title == puzzle_name(number, level, added)
@@ -149,7 +144,7 @@ def main():
         words, gems = random_rule(conditions, 3)
         return random.choice([("", None), close, (clarify(words, by_feature), gems)])
 
-    for number, level in itertools.product(range(5), ["easy", "medium", "hard"]):
+    for number, level in itertools.product(range(5), LEVELS):
         check_class(number, level, 5**number, mixed)
         check_class(number, level, 5**number, mixed, added_count=1 + number % 3)
 

@@ -1,7 +1,7 @@
-#!/usr/bin/env python3
-"""Measures the pages as they'd be printed, to check that a pupil can see what solve.py reads.
+#!/usr/bin/env -S python3 -B
+"""Measures the pages as they'd be printed, to check that a pupil can see what model.py reads.
 
-solve.py tells features apart by any difference in the SVG, however slight. The limits here are
+model.py tells features apart by any difference in the SVG, however slight. The limits here are
 about eyes and photocopiers, and aren't taken from the program. Lengths are in millimeters.
 An argument sets how many numbers are tried.
 """
@@ -12,7 +12,8 @@ import re
 import sys
 import xml.etree.ElementTree as ET
 
-from solve import GEMS, SVG, SolvedSheet, puzzle_name, read_gem, run
+from model import GEMS, LEVELS, SVG, SolvedSheet, puzzle_name, read_gem
+from program import run
 
 MIN_SIZE_RATIO = 1.4  # Any large gem against any small one, whatever their outlines.
 MIN_CAPTION_RATIO = 2  # How much farther a caption is from any other gem than from its own.
@@ -257,7 +258,7 @@ def check_layout(page):
 
 
 def check_captions(page):
-    """solve.py finds a caption by its place in the file, but a reader goes by what's nearest."""
+    """model.py finds a caption by its place in the file, but a reader goes by what's nearest."""
     following = dict(itertools.pairwise(page.root))
     for picture in page.pictures:
         caption = following[picture.group]
@@ -293,7 +294,7 @@ def main():
     seen, page_scales = set(), set()
     for number in [*range(count), WIDE_RULE_NUMBER]:
         colors = set()
-        for level in ["easy", "medium", "hard"]:
+        for level in LEVELS:
             print("puzzle", number, level, flush=True)
             for added in [], three_for_fuller_tray(number, level):
                 sheet, key = (Page(run(kind, number, level, added)) for kind in ("sheet", "key"))
@@ -310,4 +311,5 @@ def main():
     assert len(page_scales) > 1, "no page that had to shrink was measured"
 
 
-main()
+if __name__ == "__main__":
+    main()
