@@ -72,10 +72,28 @@ def random_rule(conditions, depth):
     return "(" + f" {form} ".join(parts) + ")", join(*sets)
 
 
+def printed_conditions():
+    """Returns each of the 36 conditions, as the program words it.
+
+    `rivals` lists every rule but the hidden one, and a hard puzzle hides one with three parts. So
+    its rivals have each condition as a rule by itself. Every part of a rule begins with "it".
+    """
+    rivals = [line.split(":")[0] for line in run("rivals", 0, "hard").splitlines()]
+    conditions = [(words, read_rule(words)) for words in rivals if words.count("it ") == 1]
+    assert len(conditions) == 36
+    return conditions
+
+
+def depends_on(gems, feature):
+    """Whether changing just this feature can take a gem out of the set."""
+    at = list(FEATURES).index(feature)
+    changed = {(*gem[:at], value, *gem[at + 1 :]) for gem in gems for value in FEATURES[feature]}
+    return changed != gems
+
+
 def group_by_feature(conditions):
     return [
-        [words for words, gems in conditions if any(having(value) <= gems for value in values)]
-        for values in FEATURES.values()
+        [words for words, gems in conditions if depends_on(gems, feature)] for feature in FEATURES
     ]
 
 
@@ -133,8 +151,7 @@ def check_class(number, level, size, make_rule, added_count=0):
 
 def main():
     random.seed(1)
-    rivals = [line.split(":")[0] for line in run("rivals", 0, "hard").splitlines()]
-    conditions = SHORT + [(words, read_rule(words)) for words in rivals[:36]]
+    conditions = SHORT + printed_conditions()
     by_feature = group_by_feature(conditions)
     drawn = [random_rule(conditions, 3)[0] for _ in range(5000)]
     check_refusals([words for words in drawn if len(words) <= 500], by_feature)
