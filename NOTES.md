@@ -10,7 +10,7 @@
    example that's on the sheet and that the guess really gets wrong.
 5. A gem's picture shows just the features that it was sorted by, which for an added gem are those
    described. They're clear enough to see in print, and a label plainly belongs to one gem.
-6. Any rule that a key or `rivals` prints has one reading, and means the same when it's typed back in.
+6. Any rule that a key or `rivals` prints has one reading, and means the same if typed back in.
 7. The same number, level and added gems always give the same puzzle, in later builds too, so a key
    matches a sheet that was printed earlier.
 8. Adding gems never changes the hidden rule, an older example's label or a pupil's score.
@@ -24,8 +24,8 @@
 
 ## Other rules that a user would notice
 ### Puzzles and pages
-- What SPEC.md calls a "simple" rule is any in the repertoire. So an easy sheet has to rule out every
-  small exception, and has 26 to 33 examples, where a hard one has 10 to 17.
+- What SPEC.md calls a "simple" rule is any in the repertoire. So an easy sheet has to rule out
+  every small exception, and has 26 to 33 examples, where a hard one has 10 to 17.
 - Different numbers can hide the same rule. There are only 25 easy ones.
 - Pairs aren't marked on the sheet. The key names up to three for each feature of the rule. A pair
   with an added gem counts too, and can take the place of an older one.
