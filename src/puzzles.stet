@@ -70,7 +70,7 @@ pub proof fn good_reasoning_is_never_punished(puzzle: Puzzle, belief: Rule) {
   claim every guess in puzzle.wrong_guesses { guess.rule != belief }
 
   listed = rules.put_in_order(belief)
-  prove rules.repertoire().has(listed)
+  prove rules.repertoire().has(listed)  // So the examples were chosen to rule it out if wrong.
   prove evidence.fits(listed, puzzle.examples)  // Reordering keeps its meaning.
 
   // So the belief is the hidden rule, at most with its parts reordered.
